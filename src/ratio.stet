@@ -1,0 +1,116 @@
+// Exact fractions. Figures and linking factors stay exact until they're printed, so a long chain of
+// links adds no error.
+import big { Integer }
+
+// A fraction isn't kept in its lowest terms, so `==` can tell two equal ones apart.
+pub type Ratio { pub readonly numerator: Integer, pub readonly denominator: Integer }
+  claim @denominator.value() > 0
+
+// As many as a spreadsheet keeps.
+const significant_digits = 15
+
+pub spec fn Ratio.top(self) -> Int { @numerator.value() }
+pub spec fn Ratio.bottom(self) -> Int { @denominator.value() }
+
+pub fn Ratio.whole(number: Int) -> Ratio {
+  claim result.top() == number and result.bottom() == 1
+
+  Ratio { numerator: Integer.from_int(number), denominator: Integer.from_int(1) }
+}
+
+// Reads a plain decimal, such as 12, 0.50 or -3.25.
+pub fn Ratio.parse(text: Str) -> Ratio? {
+  (whole, after_point) = text.cut('.')
+  if not is_digits(whole.trim_prefix("-")) { return none }
+  if after_point is some(digits) and not is_digits(digits) { return none }
+
+  fraction = after_point else ""
+  numerator = try Integer.parse_decimal("{whole}{fraction}")
+  Ratio { numerator, denominator: power_of_ten(fraction.size) }
+}
+
+fn is_digits(text: Str) -> Bool {
+  not text.is_empty() and text.bytes.all(byte => byte.is_digit())
+}
+
+fn power_of_ten(exponent: Size) -> Integer {
+  claim result.value() > 0
+
+  var power = Integer.from_int(1)
+  for _ in 0..exponent {
+    invariant power.value() > 0
+
+    power = power.mul_int(10)
+  }
+
+  power
+}
+
+pub fn Ratio.is_positive(self) -> Bool {
+  claim result == (@top() > 0)
+
+  not @numerator.negative and not @numerator.is_zero()
+}
+
+pub fn Ratio.plus(self, other: Ratio) -> Ratio {
+  claim result.top() * @bottom() * other.bottom()
+    == (@top() * other.bottom() + other.top() * @bottom()) * result.bottom()
+
+  // Keeping the denominator where it will do stops a long sum of decimals from growing.
+  if @denominator.div_rem_truncated(other.denominator) is some(division)
+      and division.remainder.is_zero() {
+    numerator = @numerator.add(other.numerator.mul(division.quotient))
+    return Ratio { numerator, denominator: @denominator }
+  }
+
+  Ratio {
+    numerator: @numerator.mul(other.denominator).add(other.numerator.mul(@denominator)),
+    denominator: @denominator.mul(other.denominator),
+  }
+}
+
+pub fn Ratio.times(self, other: Ratio) -> Ratio {
+  claim result.top() == @top() * other.top() and result.bottom() == @bottom() * other.bottom()
+
+  Ratio {
+    numerator: @numerator.mul(other.numerator),
+    denominator: @denominator.mul(other.denominator),
+  }
+}
+
+// Returns none if the divisor is zero.
+pub fn Ratio.divided_by(self, divisor: Ratio) -> Ratio? {
+  claim (result is none) == (divisor.top() == 0)
+  claim if result is some(quotient) {
+    quotient.top() * divisor.top() * @bottom() == @top() * quotient.bottom() * divisor.bottom()
+  }
+
+  claim if result is some(quotient) { (quotient.top() > 0) == (@top() * divisor.top() > 0) }
+
+  if divisor.numerator.is_zero() { return none }
+  numerator = @numerator.mul(divisor.denominator)
+  Ratio {
+    numerator: if divisor.numerator.negative { numerator.neg() } else { numerator },
+    denominator: @denominator.mul(divisor.numerator.abs()),
+  }
+}
+
+// Rounds the fractional part to significant digits and not to a count of places, so that a small
+// figure keeps its growth rate and never prints as 0.
+pub fn Ratio.decimal(self) -> Text {
+  if @numerator.is_zero() { return "0" }
+
+  enough = @denominator.mul(power_of_ten(significant_digits - 1))
+  var scaled = @numerator.abs(), places = 0
+  while scaled.compare(enough) < 0 {
+    scaled = scaled.mul_int(10)
+    places += 1
+  }
+
+  rounded = scaled.div_rounded(@denominator, :half_even) else panic("a denominator isn't zero")
+  digits = rounded.decimal().pad_start(places + 1, '0')
+  point = digits.size - places
+  sign = if @numerator.negative { "-" } else { "" }
+  if places == 0 { return "{sign}{digits}" }
+  "{sign}{digits[..point]}.{digits[point..]}".without_trailing_zeros()
+}
