@@ -52,7 +52,7 @@ pub fn Ratio.is_positive(self) -> Bool {
   not @numerator.negative and not @numerator.is_zero()
 }
 
-pub fn Ratio.plus(self, other: Ratio) -> Ratio {
+pub fn Ratio.plus(take self, other: Ratio) -> Ratio {
   claim result.top() * @bottom() * other.bottom()
     == (@top() * other.bottom() + other.top() * @bottom()) * result.bottom()
 
