@@ -1,19 +1,4 @@
-// Reads figures that are separated by spaces, with x for suppressed and _ for missing.
-pub fn figures(text: Str) -> List<Figure> {
-  text.words().map(word => match word {
-    "x" => Figure.suppressed
-    "_" => Figure.missing
-    else => Figure.parse(word) else panic("that's a figure")
-  })
-}
-
-pub fn shown(figure: Figure) -> Text {
-  match figure {
-    :amount(amount) => amount.decimal()
-    :suppressed => "x"
-    :missing => "_"
-  }
-}
+import ./helpers { figures, shown }
 
 expect Figure.parse("suppressed") is some(:suppressed)
 expect Figure.parse("") is some(:missing)
