@@ -40,6 +40,8 @@ pub fn Frequency.label(self, period: Period) -> Text {
 // The periods from `first` to `last`, with both included.
 pub data Span { first: Period, last: Period } where first <= last
 
+pub fn Span.of(period: Period) -> Span { Span { first: period, last: period } }
+
 pub fn Span.size(self) -> Size { @last - @first + 1 }
 
 pub fn Span.has(self, period: Int) -> Bool { @first <= period <= @last }
