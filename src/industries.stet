@@ -1,6 +1,97 @@
 // Industries, and how a group of them is found in another classification.
+import csv
+import ./catalog { Invalid, Mapping, Name }
 
 // With no spaces in a code, the name of a group can't be mistaken for one.
 pub type Code = Text where is_code(it), "must be a code with no spaces"
 
 fn is_code(text: Str) -> Bool { not text.is_empty() and text.bytes.all(byte => byte > ' ') }
+
+// Says that some or all of the industry `from` is in the industry `to`.
+pub data Pair is csv.Csv { from: Code, to: Code }
+
+// The contents of a mapping between the classifications `from` and `to`.
+pub data Concordance { from: Name, to: Name, pairs: List<Pair> }
+
+pub fn Concordance.parse(mapping: Mapping, pairs_csv: Str) -> Concordance {
+  pairs = csv.decode<Pair>(pairs_csv, ',') catch e { fail Invalid { reason: "{e}" } }
+  if pairs.is_empty() { fail Invalid { reason: "the mapping has no industries" } }
+  Concordance { from: mapping.from, to: mapping.to, pairs }
+}
+
+fn Concordance.reversed(self) -> Concordance {
+  Concordance {
+    from: @to,
+    to: @from,
+    pairs: @pairs.map(pair => Pair { from: pair.to, to: pair.from }),
+  }
+}
+
+// Returns the industries that share any activity with the group.
+fn Concordance.image(self, group: Set<Code>) -> Set<Code> {
+  var found = Set<Code>()
+  for pair in @pairs {
+    if group.has(pair.from) { found.add(pair.to) }
+  }
+
+  found
+}
+
+fn Concordance.preimage(self, group: Set<Code>) -> Set<Code> {
+  var found = Set<Code>()
+  for pair in @pairs {
+    if group.has(pair.to) { found.add(pair.from) }
+  }
+
+  found
+}
+
+// Returns the industries that cover exactly the activities of the group, if any do. A mapping has
+// no weights, so an industry is never split.
+fn Concordance.counterpart(self, group: Set<Code>) -> Set<Code>? {
+  found = @image(group)
+  if @preimage(found) == group { found } else { none }
+}
+
+// The mappings that lead from one classification to another, each turned to face that way.
+pub type Route { steps: List<Concordance> }
+
+// Returns the shortest route from `start` to each classification that it can reach. Of two as
+// short, it takes the one with the earlier step that comes later in `concordances`.
+pub fn routes_from(start: Name, concordances: [Concordance]) -> Map<Name, Route> {
+  steps = concordances.reversed().flat_map(concordance => [concordance, concordance.reversed()])
+  var routes = Map<Name, Route>(), waiting = Deque<Name>()
+  routes[start] = Route { steps: [] }
+  waiting.push_back(start)
+  while waiting.pop_front() is some(reached) {
+    for step in steps {
+      if step.from != reached or routes.has(step.to) { continue }
+      routes[step.to] = Route { steps: routes[reached].steps + [step] }
+      waiting.push_back(step.to)
+    }
+  }
+
+  routes
+}
+
+// Returns, in order, the industries at the route's end that cover exactly the group's activities.
+pub fn Route.counterpart(self, group: [Code]) -> List<Code>? {
+  var found = Set.of(group)
+  for step in @steps { found = try step.counterpart(found) }
+  found.keys().sorted()
+}
+
+// Returns, in order, the smallest group that has this industry and a counterpart, if there's one.
+pub fn Route.smallest_group(self, industry: Code) -> List<Code>? {
+  var group = Set.of([industry])
+  loop {
+    var reached = copy group
+    for step in @steps { reached = step.image(reached) }
+    for step in reverse @steps { reached = step.preimage(reached) }
+    if group.has_all(reached) { break }
+    group.add_all(reached)
+  }
+
+  members = group.keys().sorted()
+  if @counterpart(members) is none { none } else { members }
+}

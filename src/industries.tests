@@ -1,0 +1,65 @@
+import time
+
+// Takes the pairs separated by spaces.
+fn concordance(from: Str, to: Str, pairs: Str) -> Concordance {
+  published = time.Date.of(2020, 1, 1) else panic("that's a date")
+  Concordance.parse(Mapping { id: "m", published, from, to }, "from,to\n{pairs.replace(" ", "\n")}")
+}
+
+fn route_to_old(concordances: [Concordance]) -> Route { routes_from("new", concordances)["old"] }
+
+fn listed(group: List<Code>?) -> Text { group.map(codes => codes.join(" ")) else "none" }
+
+test "industries that were merged are added up" {
+  route = route_to_old([concordance("old", "new", "b,A a,A c,C")])
+  expect listed(route.counterpart(["A"])) == "a b"
+  expect listed(route.smallest_group("A")) == "A"
+}
+
+test "industries that were split only have a counterpart together" {
+  route = route_to_old([concordance("old", "new", "a,A a,B c,C")])
+  expect listed(route.counterpart(["A"])) == "none"
+  expect listed(route.smallest_group("B")) == "A B"
+  expect listed(route.counterpart(["A", "B"])) == "a"
+}
+
+test "industries that traded activities are grouped as far as the trades go" {
+  route = route_to_old([concordance("new", "old", "A,a B,a B,b C,b C,c D,d")])
+  expect listed(route.smallest_group("A")) == "A B C"
+  expect listed(route.counterpart(["A", "B", "C"])) == "a b c"
+}
+
+test "an industry that the mapping leaves out has no counterpart, alone or in a group" {
+  route = route_to_old([concordance("old", "new", "a,A")])
+  expect listed(route.smallest_group("Z")) == "none"
+  expect listed(route.counterpart(["A", "Z"])) == "none"
+}
+
+test "mappings are chained" {
+  route = route_to_old([
+    concordance("old", "middle", "1,a 1,b 2,b 3,c"),
+    concordance("new", "middle", "A,a B,b C,c C,d"),
+  ])
+  expect listed(route.smallest_group("A")) == "A B"
+  expect listed(route.counterpart(["A", "B"])) == "1 2"
+  expect listed(route.smallest_group("C")) == "none"
+}
+
+test "a direct mapping is preferred to a chain" {
+  route = route_to_old([
+    concordance("old", "new", "1,A 2,B"),
+    concordance("old", "middle", "1,a 2,a"),
+    concordance("middle", "new", "a,A a,B"),
+  ])
+  expect listed(route.counterpart(["A"])) == "1"
+}
+
+test "a classification is its own counterpart, and reaches no other without a mapping" {
+  routes = routes_from("new", [concordance("old", "middle", "1,a")])
+  expect routes.keys() == ["new"]
+  expect listed(routes["new"].counterpart(["A"])) == "A"
+}
+
+test "a faulty mapping is refused" {
+  expect concordance("old", "new", each("", "a,", "a", "a,b,c")) fails Invalid { .. }
+}
