@@ -1,0 +1,128 @@
+// Decides which series there are, and what each says of every period.
+import ./catalog { Name }
+import ./edition { Edition }
+import ./figure { Figure }
+import ./industries { Code, Concordance, Route }
+import ./period { Period, Span }
+import ./ratio { Ratio }
+import ./splice { Point }
+
+pub type Absence =
+  | suppressed
+  | not_published
+  | no_mapping      // No mapping leads to the edition that covers the period.
+  | no_counterpart  // One does, but no industries there cover just this series' activities.
+
+pub type Reading = value(Ratio) | absent(Absence)
+
+pub data Row { period: Period, reading: Reading, source: Source?, is_break: Bool }
+
+// Where a figure came from, and how it was rescaled.
+pub data Source {
+  edition: Name,
+  releases: List<Name>,
+  industries: List<Code>,
+  figure: Figure,
+  factor: Ratio,
+  linked_at: Period?,
+  basis: Name,
+  base_year: Int,
+}
+
+// The editions have the newest first, and the routes lead from its classification.
+pub type History { editions: List<Edition>, routes: Map<Name, Route>, pub readonly span: Span }
+
+pub fn History.new(take editions: List<Edition>, concordances: [Concordance]) -> History {
+  require not editions.is_empty()
+
+  var span = editions[0].span
+  for each_edition in editions { span = span.joined(each_edition.span) }
+  routes = industries.routes_from(editions[0].classification, concordances)
+  History { editions, routes, span }
+}
+
+// There's a series for each industry of the newest edition, and one for each group of them that an
+// older edition has only as a whole.
+pub fn History.series(self) -> List<List<Code>> {
+  var groups = Set<List<Code>>()
+  for industry in @editions[0].industries() {
+    for older in @editions {
+      route = @routes.get(older.classification) else continue
+      groups.add(route.smallest_group(industry) else continue)
+    }
+  }
+
+  groups.keys().sorted()
+}
+
+pub fn History.rows(self, series: [Code]) -> List<Row> {
+  counterparts = @editions.map(edition => @counterpart(series, edition))
+  figures = List.filled_by(@editions.size, rank => @figures(@editions[rank], counterparts[rank]))
+  points = splice.splice(figures, @span.size())
+  breaks = splice.breaks(points)
+
+  var rows = List<Row>()
+  for at, found in points {
+    period = @span.first + at
+    rows.push(match found {
+      some(point) => Row {
+        period,
+        reading: reading_of(point),
+        source: @source(period, point, counterparts[point.edition]),
+        is_break: breaks[at],
+      }
+      none => Row {
+        period,
+        reading: :absent(@absence(period, counterparts)),
+        source: none,
+        is_break: false,
+      }
+    })
+  }
+
+  rows
+}
+
+// A series' industries in one edition, or why it has none.
+type Counterpart = found(List<Code>) | lacking(Absence)
+
+fn History.counterpart(self, series: [Code], edition: Edition) -> Counterpart {
+  route = @routes.get(edition.classification) else return :lacking(:no_mapping)
+  :found(route.counterpart(series) else return :lacking(:no_counterpart))
+}
+
+fn History.figures(self, edition: Edition, counterpart: Counterpart) -> List<Figure> {
+  :found(group) = counterpart else return List.filled(@span.size(), Figure.missing)
+  List.filled_by(@span.size(), at => edition.figure(group, @span.first + at))
+}
+
+fn reading_of(point: Point) -> Reading {
+  require point.figure is not :missing
+
+  if point.value() is some(value) { :value(value) } else { :absent(:suppressed) }
+}
+
+fn History.source(self, period: Period, point: Point, counterpart: Counterpart) -> Source {
+  :found(group) = counterpart else panic("only an edition with a counterpart has figures")
+  edition = @editions[point.edition]
+  basis = @editions[point.link.basis]
+  Source {
+    edition: edition.name,
+    releases: edition.sources(group, period),
+    industries: group,
+    figure: point.figure,
+    factor: point.link.factor,
+    linked_at: point.link.at.map(at => @span.first + at),
+    basis: basis.name,
+    base_year: basis.base_year,
+  }
+}
+
+// Where no edition has a figure, the newest one that covers the period gives the reason.
+fn History.absence(self, period: Period, counterparts: [Counterpart]) -> Absence {
+  rank = @editions.find_where(edition => edition.span.has(period)) else return :not_published
+  match counterparts[rank] {
+    :found(_) => :not_published
+    :lacking(reason) => reason
+  }
+}
