@@ -15,7 +15,7 @@ pub fn write<E>(history: History, frequency: Frequency, add: fn([u8]) fails E) {
   var writer = csv.Writer.for_people(',', line_ending: :lf)
   writer.write_row(reading_columns + source_columns)
   for series in history.series() {
-    name = series.join(" + ")
+    name = series.join(" & ")
     for row in history.rows(series) { writer.write_row(cells(name, row, frequency)) }
     add(writer.take_text())
   }
@@ -38,8 +38,8 @@ fn cells(series: Str, row: Row, frequency: Frequency) -> List<Text> {
 fn source_cells(source: Source, frequency: Frequency) -> List<Text> {
   [
     source.edition,
-    source.releases.join(" + "),
-    source.industries.join(" + "),
+    source.releases.join(" & "),
+    source.industries.join(" & "),
     if source.figure is :amount(amount) { amount.decimal() } else { "" },
     source.factor.decimal(),
     source.linked_at.map(period => frequency.label(period)) else "",

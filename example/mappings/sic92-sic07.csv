@@ -1,0 +1,5 @@
+from,to
+coal,mining
+oil,mining
+utilities,power
+utilities,water
