@@ -6,12 +6,17 @@ import server/scenarios {
 
 const example_files = embed "../example/"
 
-shared type FileServer { files: Map<Text, Text>, fetched: List<Text> = [] }
+shared type FileServer { files: Map<Text, Text>, fetched: List<Text> = [], failures_left: Size = 0 }
 
 FileServer is Peers {
   fn respond(edit self, request: PeerRequest) -> FakeResponse {
     name = request.route[1..].join("/")
     @fetched.push(name)
+    if @failures_left > 0 {
+      @failures_left -= 1
+      return FakeResponse { status: 500 }
+    }
+
     FakeResponse { body: @files.get(name) else return FakeResponse { status: 404 } }
   }
 }
@@ -85,4 +90,109 @@ test "each kind of failure has its exit code" {
     set_peer("source", :down)
     expect run_as_of("2009-03-31").exit_code == 3
   })
+}
+
+// ## Later publications
+
+type Later = revision | new_edition | new_mapping | malformed
+
+// Puts an entry at the start of a list in the catalog, with a file that would change the result.
+fn FileServer.publish(edit self, later: Later, id: Str, date: Str) {
+  release = `"classification": "sic07", "frequency": "annual"`
+  (list, members): (Str, Text) = match later {
+    :revision => ("releases", `"edition": "base-2006", "base_year": 2006, ` + release)
+    :new_edition => ("releases", `"edition": "base-2010", "base_year": 2010, ` + release)
+    :new_mapping => ("mappings", `"from": "sic07", "to": "sic92"`)
+    :malformed => ("releases", `"frequency": "weekly", "base_year": null`)
+  }
+
+  opening = "\"{list}\": ["
+  entry = "\{\"id\": \"{id}\", \"published\": \"{date}\", {members}\},"
+  @files["catalog.json"] = @files["catalog.json"].replace(opening, opening + entry)
+  @files["tables/{id}.csv"] = "industry,period,value\nmining,1980,1\nmining,2005,2\nnew,2020,3\n"
+  @files["mappings/{id}.csv"] = "from,to\nmining,coal\n"
+}
+
+test "a publication changes the result from its own day on, and never before" {
+  later = each(Later.all)
+  with_tool(() => {
+    before = run_as_of("2009-04-01")
+    Peers.publish(later, "later", "2009-04-02")
+    expect run_as_of("2009-04-01") == before
+    expect not Peers.fetched.any(name => name.contains("later"))
+    expect run_as_of("2009-04-02") != before
+  })
+}
+
+// ## A server that goes wrong
+
+test "whatever fails, the output is the whole result or is left alone" {
+  with_tool(() => {
+    whole = run_as_of("2009-03-31").stdout
+    write_file("result.csv", "earlier")
+    run = simulate(() => run_as_of("2009-03-31", "--out result.csv"))
+    saved = read_file("result.csv")
+    expect saved == whole or (run.exit_code != 0 and saved == "earlier")
+  })
+}
+
+test "a file that can't be had or read fails the run, with nothing printed" {
+  (path, name) = each(
+    ("/catalog.json", "the catalog"),
+    ("/tables/2002-09.csv", "release 2002-09"),
+    ("/tables/2009-03.csv", "release 2009-03"),
+    ("/mappings/sic92-sic07.csv", "mapping sic92-sic07"),
+  )
+  behavior = each(
+    Behavior { path, response: :status(404) },
+    Behavior { path, response: :status(503) },
+    Behavior { path, response: :status(206) },
+    Behavior { path, response: :drop },
+    Behavior { path, body: "" },
+    Behavior { path, body: "<html>\nDown for maintenance\n</html>" },
+  )
+  with_tool(() => {
+    _ = peer_address("source")
+    set_peer_behavior("source", behavior)
+    run = run_as_of("2009-03-31")
+    expect run.exit_code == 3 and run.stdout == ""
+    expect run.stderr.contains("longseries: can't use {name}: ")
+  })
+}
+
+test "a call is tried three times" {
+  with_tool(() => {
+    whole = run_as_of("2009-03-31")
+    Peers.stumble(2)
+    expect run_as_of("2009-03-31") == whole
+    Peers.stumble(3)
+    expect run_as_of("2009-03-31").exit_code == 3
+  })
+}
+
+test "an id can't lead out of its folder" {
+  with_tool(() => {
+    Peers.publish(:revision, "../../private", "2009-01-01")
+    expect run_as_of("2009-03-31").exit_code == 3
+    expect not Peers.fetched.any(name => name.contains("private"))
+  })
+}
+
+test "a damaged file gives a result or a refusal" (file: u8, position: u16, byte: u8?) {
+  with_tool(() => {
+    Peers.damage(file, position, byte)
+    run = run_as_of("2009-03-31")
+    expect run.exit_code == 0 or (run.exit_code == 3 and run.stdout == "")
+  })
+}
+
+fn FileServer.stumble(edit self, calls: Size) { @failures_left = calls }
+
+// Changes one byte of a file, or cuts the file there.
+fn FileServer.damage(edit self, file: u8, position: u16, byte: u8?) {
+  name = @files.keys()[Int(file) % @files.size]
+  var bytes = copy @files[name].bytes
+  at = Int(position) % bytes.size
+  if byte is some(new_byte) { bytes[at] = new_byte } else { bytes.truncate(at) }
+  @files[name] = bytes.utf8_lossy()
 }
