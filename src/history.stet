@@ -34,6 +34,9 @@ pub type History { editions: List<Edition>, routes: Map<Name, Route>, pub readon
 
 pub fn History.new(take editions: List<Edition>, concordances: [Concordance]) -> History {
   require not editions.is_empty()
+  claim every listed in result.editions {
+    result.span.first <= listed.span.first and listed.span.last <= result.span.last
+  }
 
   var span = editions[0].span
   for each_edition in editions { span = span.joined(each_edition.span) }
@@ -56,6 +59,10 @@ pub fn History.series(self) -> List<List<Code>> {
 }
 
 pub fn History.rows(self, series: [Code]) -> List<Row> {
+  claim result.size == @span.last - @span.first + 1
+  claim every at, row in result { row.period == @span.first + at }
+  claim every row in result { follows_source(row) }
+
   counterparts = @editions.map(edition => @counterpart(series, edition))
   figures = List.filled_by(@editions.size, rank => @figures(@editions[rank], counterparts[rank]))
   points = splice.splice(figures, @span.size())
@@ -63,6 +70,9 @@ pub fn History.rows(self, series: [Code]) -> List<Row> {
 
   var rows = List<Row>()
   for at, found in points {
+    invariant rows.size == at
+    invariant every done, row in rows { row.period == @span.first + done and follows_source(row) }
+
     period = @span.first + at
     rows.push(match found {
       some(point) => Row {
@@ -81,6 +91,18 @@ pub fn History.rows(self, series: [Code]) -> List<Row> {
   }
 
   rows
+}
+
+// A value is its source's figure times a positive factor, and a suppressed figure stays suppressed.
+pub spec fn follows_source(row: Row) -> Bool {
+  source = row.source else return row.reading is :absent(_)
+  source.factor.top() > 0 and match source.figure {
+    :amount(amount) => row.reading is :value(value)
+      and value.top() == amount.top() * source.factor.top()
+      and value.bottom() == amount.bottom() * source.factor.bottom()
+    :suppressed => row.reading is :absent(:suppressed)
+    :missing => false
+  }
 }
 
 // A series' industries in one edition, or why it has none.

@@ -29,6 +29,10 @@ fn Concordance.reversed(self) -> Concordance {
 
 // Returns the industries that share any activity with the group.
 fn Concordance.image(self, group: Set<Code>) -> Set<Code> {
+  claim every code: Code {
+    result.has(code) == any pair in @pairs { group.has(pair.from) and pair.to == code }
+  }
+
   var found = Set<Code>()
   for pair in @pairs {
     if group.has(pair.from) { found.add(pair.to) }
@@ -38,6 +42,10 @@ fn Concordance.image(self, group: Set<Code>) -> Set<Code> {
 }
 
 fn Concordance.preimage(self, group: Set<Code>) -> Set<Code> {
+  claim every code: Code {
+    result.has(code) == any pair in @pairs { group.has(pair.to) and pair.from == code }
+  }
+
   var found = Set<Code>()
   for pair in @pairs {
     if group.has(pair.to) { found.add(pair.from) }
@@ -49,6 +57,20 @@ fn Concordance.preimage(self, group: Set<Code>) -> Set<Code> {
 // Returns the industries that cover exactly the activities of the group, if any do. A mapping has
 // no weights, so an industry is never split.
 fn Concordance.counterpart(self, group: Set<Code>) -> Set<Code>? {
+  // No activity enters or leaves, and the mapping accounts for every industry on both sides.
+  claim if result is some(found) {
+    every pair in @pairs { group.has(pair.from) == found.has(pair.to) }
+  }
+
+  claim if result is some(found) {
+    (every code in group {
+      any pair in @pairs { pair.from == code }
+    })
+      and every code in found {
+        any pair in @pairs { pair.to == code }
+      }
+  }
+
   found = @image(group)
   if @preimage(found) == group { found } else { none }
 }
