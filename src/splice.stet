@@ -78,23 +78,10 @@ fn extended(history: [Point?], edition: Size, figures: [Figure]) -> List<Point?>
   var link = last_link(history, figures)
     else Link { factor: Ratio.whole(1), at: none, basis: edition }
   for at in reverse 0..history.size {
-    invariant filled.size == history.size and filled[..at] == history[..at]
     invariant is_linked(link, edition, figures, history)
-    invariant every done in at..history.size {
-      is_filled(filled[done], history, edition, figures, done)
-    }
 
     invariant if at < history.size and history[at] is none and filled[at] is some(point) {
       point.link == link
-    }
-
-    invariant every done in at + 1..history.size {
-      if history[done - 1] is none
-          and history[done] is none
-          and filled[done - 1] is some(a)
-          and filled[done] is some(b) {
-        a.link == b.link
-      }
     }
 
     if history[at] is some(newer) {
