@@ -68,6 +68,11 @@ fn Server.read<T: Owned>(self, path: Url, file: Str, parse: fn(Str) -> T fails I
     fail BadFile { file, reason: "the status is {response.status}" }
   }
 
+  // A table that broke off between two lines, or inside a number, would still be valid CSV.
+  if response.maybe_truncated {
+    fail BadFile { file, reason: "it came with no length, so it may have been cut short" }
+  }
+
   text = response.text() catch e { fail BadFile { file, reason: e.operator_message() } }
   parse(text) catch e { fail BadFile { file, reason: e.reason } }
 }

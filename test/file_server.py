@@ -6,13 +6,15 @@ import threading
 
 files = {}
 cut_short = set()  # These files lose their last line on the way.
+unsized = set()  # These are sent with no length.
 
 
 class Handler(http.server.BaseHTTPRequestHandler):
     def do_GET(self):
         body = files[self.path].encode()
         self.send_response(200)
-        self.send_header("Content-Length", str(len(body)))
+        if self.path not in unsized:
+            self.send_header("Content-Length", str(len(body)))
         self.end_headers()
         self.wfile.write(body[: body.rindex(b"\n", 0, -1) + 1] if self.path in cut_short else body)
 

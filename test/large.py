@@ -6,7 +6,7 @@ import csv
 import json
 import os
 
-from file_server import cut_short, files, run
+from file_server import cut_short, files, run, unsized
 
 INDUSTRIES, EDITIONS, MONTHS = 300, 8, 75 * 12
 
@@ -48,6 +48,9 @@ assert got == [
 
 # A table that breaks off between two lines would still be valid CSV.
 cut_short.add("/tables/0-01.csv")
-result = run("--as-of", "2025-01-01", "--frequency", "monthly", "--out", "cut.csv")
-assert result.returncode == 3 and "release 0-01" in result.stderr, result.stderr
-assert not os.path.exists("cut.csv")
+for has_length in [True, False]:
+    if not has_length:
+        unsized.add("/tables/0-01.csv")
+    result = run("--as-of", "2025-01-01", "--frequency", "monthly", "--out", "cut.csv")
+    assert result.returncode == 3 and "release 0-01" in result.stderr, result.stderr
+    assert not os.path.exists("cut.csv")
