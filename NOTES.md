@@ -21,3 +21,23 @@
 5. A suppressed figure never becomes a number, alone or in a sum, and a zero stays a zero.
 6. Industries are combined only where the mapping shows that they cover the same activities.
 7. I get the whole result or an error, and never a history that lacks a file that failed to arrive.
+
+## Other rules
+- The frequency is annual unless it's given. Releases of other frequencies aren't converted or used.
+- Every series runs from the first period that any selected table lists to the last.
+- An industry that has no successor in the newest edition gets no series.
+- Releases or mappings of the same day take effect in the order of their ids, compared as text.
+- Of two editions with the same base year, the newer is the one whose first release came later.
+- An empty value in a release withdraws its edition's earlier figure. An older edition may fill it in.
+- A mapping works in both directions, and replaces an earlier one between the same classifications.
+- Mappings are chained by the shortest route. Of two as short, the one that starts with the later
+  mapping is used. The same code in two classifications means nothing without a mapping.
+- A catalog entry with no readable date fails the run, whatever date was chosen.
+- These fail the run once they're available: a repeated id, an empty table or mapping, two figures
+  for one industry and period in a table, an industry code with a space, and a release that changes
+  its edition's base year or classification. That goes for a mapping that no edition needs, too.
+- A file has to come with a length or in chunks, within 2 minutes, and be at most 1 GiB. A figure may
+  have 5,000 digits. A call is tried three times, and redirects are followed only below `--source`.
+- The whole part of a number is never rounded, even if it has more than 15 digits.
+- A name that a spreadsheet would run as a formula is written with a `'` before it. A line with such
+  a name, or with a negative number, has all of its cells in quotes.
