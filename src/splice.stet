@@ -32,6 +32,7 @@ pub fn splice(editions: [List<Figure>], periods: Size) -> List<Point?> {
   claim every at in 0..periods {
     if result[at] is some(point) {
       is_linked(point.link, point.edition, editions[point.edition], result)
+        and is_nearest(point.link, at, point.edition, editions[point.edition], result)
     }
   }
 
@@ -44,6 +45,7 @@ pub fn splice(editions: [List<Figure>], periods: Size) -> List<Point?> {
     invariant every at in 0..periods {
       if history[at] is some(point) {
         is_linked(point.link, point.edition, editions[point.edition], history)
+          and is_nearest(point.link, at, point.edition, editions[point.edition], history)
       }
     }
 
@@ -79,6 +81,7 @@ fn extended(history: [Point?], edition: Size, figures: [Figure]) -> List<Point?>
     else Link { factor: Ratio.whole(1), at: none, basis: edition }
   for at in reverse 0..history.size {
     invariant is_linked(link, edition, figures, history)
+    invariant is_nearest(link, at, edition, figures, history)
 
     invariant if at < history.size and history[at] is none and filled[at] is some(point) {
       point.link == link
@@ -101,6 +104,9 @@ fn last_link(history: [Point?], figures: [Figure]) -> Link? {
       and at < history.size
       and history[at] is some(newer)
       and joins(link, newer, figures[at])
+      and every later in at + 1..history.size {
+        if history[later] is some(other) { not is_usable(other, figures[later]) }
+      }
     none => every at in 0..history.size {
       if history[at] is some(newer) { not is_usable(newer, figures[at]) }
     }
@@ -202,6 +208,22 @@ pub spec fn is_linked(link: Link, edition: Int, figures: [Figure], history: [Poi
   }
 }
 
+// The link is at the first usable overlap from `start` on, or if there's none, at the last of all.
+pub spec fn is_nearest(
+  link: Link,
+  start: Int,
+  edition: Int,
+  figures: [Figure],
+  history: [Point?],
+) -> Bool {
+  chosen = link.at else return true
+  figures.size == history.size and every at in 0..history.size {
+    if history[at] is some(newer) and newer.edition < edition and is_usable(newer, figures[at]) {
+      if at >= start { start <= chosen <= at } else { at <= chosen }
+    }
+  }
+}
+
 pub spec fn has_one_link_per_stretch(history: [Point?]) -> Bool {
   every at in 1..history.size {
     if history[at - 1] is some(a) and history[at] is some(b) and a.edition == b.edition {
@@ -225,6 +247,7 @@ spec fn is_filled(
       and point.edition == edition
       and point.figure == figures[at]
       and is_linked(point.link, edition, figures, history)
+      and is_nearest(point.link, at, edition, figures, history)
   }
 }
 

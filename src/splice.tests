@@ -28,6 +28,10 @@ test "an older edition that runs later is linked at that end" {
   expect spliced(["_ 100 120 _", "25 50 40 50"]) == "50 100 120 150"
 }
 
+test "each stretch of one edition has the overlap after it, even if one before it is closer" {
+  expect spliced(["_ 20 _ x x 30 40 _", "1 10 1 1 1 10 10 1"]) == "2 20 3 x x 30 40 4"
+}
+
 test "a hole in a newer edition is filled, but a suppressed figure isn't" {
   expect spliced(["10 _ 30 x 50", "5 10 15 20 25"]) == "10 20 30 x 50"
 }
