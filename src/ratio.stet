@@ -12,6 +12,13 @@ const significant_digits = 15
 pub spec fn Ratio.top(self) -> Int { @numerator.value() }
 pub spec fn Ratio.bottom(self) -> Int { @denominator.value() }
 
+// A fraction that a claim works out. Its numbers have no limit.
+pub spec data Fraction { top: Int, bottom: Int }
+
+pub spec fn Ratio.equals(self, fraction: Fraction) -> Bool {
+  fraction.bottom > 0 and @top() * fraction.bottom == fraction.top * @bottom()
+}
+
 pub fn Ratio.whole(number: Int) -> Ratio {
   claim result.top() == number and result.bottom() == 1
 
