@@ -7,6 +7,12 @@ pub type Figure =
   | missing     // The source has no figure.
 
 pub fn Figure.parse(text: Str) -> Figure? {
+  claim if result is some(figure) { is_written_as(figure, text) }
+  claim (result is not none)
+    == (text == "suppressed"
+      or text == ""
+      or (ratio.is_plain_decimal(text) and ratio.digit_count(text) <= 5000))
+
   match text {
     "suppressed" => :suppressed
     "" => :missing
@@ -37,6 +43,14 @@ pub fn total(parts: [Figure]) -> Figure {
 }
 
 // ## Terms for the claims
+
+pub spec fn is_written_as(figure: Figure, text: [u8]) -> Bool {
+  match figure {
+    :suppressed => text == "suppressed"
+    :missing => text.is_empty()
+    :amount(amount) => ratio.is_plain_decimal(text) and amount.equals(ratio.written_value(text))
+  }
+}
 
 // A total is suppressed if any part is. Otherwise it's missing if any part is, or else their sum.
 pub spec fn is_total(whole: Figure, parts: [Figure]) -> Bool {

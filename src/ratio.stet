@@ -1,6 +1,6 @@
 // Exact fractions. Figures and linking factors stay exact until they're printed, so a long chain of
 // links adds no error.
-import big { Integer }
+import big { Integer, Nat }
 
 // A fraction isn't kept in its lowest terms, so `==` can tell two equal ones apart.
 pub type Ratio { pub readonly numerator: Integer, pub readonly denominator: Integer }
@@ -27,24 +27,37 @@ pub fn Ratio.whole(number: Int) -> Ratio {
 
 // Reads a plain decimal, such as 12, 0.50 or -3.25.
 pub fn Ratio.parse(text: Str) -> Ratio? {
-  (whole, after_point) = text.cut('.')
-  if not is_digits(whole.trim_prefix("-")) { return none }
+  claim (result is not none) == (is_plain_decimal(text) and digit_count(text) <= 5000)
+  claim if result is some(number) { number.equals(written_value(text)) }
+
+  (whole, after_point) = text.trim_prefix("-").cut('.')
+  if not is_digits(whole) { return none }
   if after_point is some(digits) and not is_digits(digits) { return none }
 
   fraction = after_point else ""
-  numerator = try Integer.parse_decimal("{whole}{fraction}")
-  Ratio { numerator, denominator: power_of_ten(fraction.size) }
+  magnitude = try Nat.parse_decimal("{whole}{fraction}")
+  proof value_of_joined(whole, fraction)
+  Ratio {
+    numerator: Integer.from_sign_and_magnitude(text.starts_with("-"), magnitude),
+    denominator: power_of_ten(fraction.size),
+  }
 }
 
 fn is_digits(text: Str) -> Bool {
+  claim result == are_digits(text)
+
   not text.is_empty() and text.bytes.all(byte => byte.is_digit())
 }
 
 fn power_of_ten(exponent: Size) -> Integer {
-  claim result.value() > 0
+  claim result.value() == pow10(exponent)
 
   var power = Integer.from_int(1)
-  for _ in 0..exponent { power = power.mul_int(10) }
+  for done in 0..exponent {
+    invariant power.value() == pow10(done)
+
+    power = power.mul_int(10)
+  }
 
   power
 }
@@ -116,4 +129,40 @@ pub fn Ratio.decimal(self) -> Text {
   sign = if @numerator.negative { "-" } else { "" }
   if places == 0 { return "{sign}{digits}" }
   "{sign}{digits[..point]}.{digits[point..]}".without_trailing_zeros()
+}
+
+// ## What a decimal means
+
+spec fn unsigned(text: [u8]) -> [u8] {
+  if text.starts_with("-") { text[1..] } else { text }
+}
+
+spec fn are_digits(text: [u8]) -> Bool {
+  text.size > 0 and every byte in text { '0' <= byte <= '9' }
+}
+
+// Digits, which may have a minus sign before them, and a point and more digits after them.
+pub spec fn is_plain_decimal(text: [u8]) -> Bool {
+  (whole, after_point) = unsigned(text).cut('.')
+  are_digits(whole) and if after_point is some(fraction) { are_digits(fraction) } else { true }
+}
+
+pub spec fn digit_count(text: [u8]) -> Int {
+  (whole, after_point) = unsigned(text).cut('.')
+  whole.size + (after_point?.size else 0)
+}
+
+pub spec fn written_value(text: [u8]) -> Fraction {
+  (whole, after_point) = unsigned(text).cut('.')
+  fraction = after_point else []
+  bottom = pow10(fraction.size)
+  magnitude = value_of_digits(whole, 10) * bottom + value_of_digits(fraction, 10)
+  Fraction { top: if text.starts_with("-") { -magnitude } else { magnitude }, bottom }
+}
+
+proof fn value_of_joined(front: [u8], back: [u8]) {
+  claim value_of_digits(front + back, 10)
+    == value_of_digits(front, 10) * pow10(back.size) + value_of_digits(back, 10)
+
+  if back.size > 0 { value_of_joined(front, back[..back.size - 1]) }
 }

@@ -14,6 +14,12 @@ test "only a plain decimal is read" {
     is none
 }
 
+test "a figure may have 5,000 digits, apart from its sign and its point" {
+  longest = "-{"9".repeat(2500)}.{"9".repeat(2500)}"
+  expect number(longest).decimal() == "-1{"0".repeat(2500)}"
+  expect Ratio.parse("{longest}9") is none
+}
+
 expect number("-0.00").decimal() == "0"
 expect number("012.50").decimal() == "12.5"
 expect number("0.1").plus(number("0.02")).plus(number("3")).decimal() == "3.12"
