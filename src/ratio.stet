@@ -1,5 +1,7 @@
 // Exact fractions. Figures and linking factors stay exact until they're printed, so a long chain of
 // links adds no error.
+part proofs/ratio
+
 import big { Integer, Nat }
 
 // A fraction isn't kept in its lowest terms, so `==` can tell two equal ones apart.
@@ -114,21 +116,49 @@ pub fn Ratio.divided_by(self, divisor: Ratio) -> Ratio? {
 // Rounds the fractional part to significant digits and not to a count of places, so that a small
 // figure keeps its growth rate and never prints as 0.
 pub fn Ratio.decimal(self) -> Text {
+  claim is_printed_as(self, result)
+
   if @numerator.is_zero() { return "0" }
 
   enough = @denominator.mul(power_of_ten(significant_digits - 1))
   var scaled = @numerator.abs(), places = 0
   while scaled.compare(enough) < 0 {
+    invariant places >= 0 and scaled.value() == @top().abs() * pow10(places)
+
     scaled = scaled.mul_int(10)
     places += 1
   }
 
   rounded = scaled.div_rounded(@denominator, :half_even) else panic("a denominator isn't zero")
-  digits = rounded.decimal().pad_start(places + 1, '0')
+  text = with_point(@numerator.negative, rounded.magnitude, places)
+  prove pow10(14) == 100_000_000_000_000 by { unfold pow10(14) 15 }
+  prove rounded.value() >= 0
+  proof rounds_closely(self, rounded.value(), places, written_value(text))
+  text
+}
+
+// Writes `units` with its last `places` digits after the point, less any trailing zeros.
+fn with_point(is_negative: Bool, units: Nat, places: Size) -> Text {
+  claim is_plain_decimal(result)
+  claim written_value(result).top * pow10(places)
+    == signed(is_negative, units.value()) * written_value(result).bottom
+
+  digits = units.decimal().pad_start(places + 1, '0')
+  proof padding_keeps_value(decimal(units.value()), places + 1)
+  proof decimal_back(units.value())
   point = digits.size - places
-  sign = if @numerator.negative { "-" } else { "" }
-  if places == 0 { return "{sign}{digits}" }
-  "{sign}{digits[..point]}.{digits[point..]}".without_trailing_zeros()
+  (whole, fraction) = (digits[..point], digits[point..].trim_end_chars("0"))
+  proof trimming_keeps_value(digits, point, fraction)
+  from_parts(is_negative, whole, fraction)
+}
+
+fn from_parts(is_negative: Bool, whole: Str, fraction: Str) -> Text {
+  proved require are_digits(whole), fraction.is_empty() or are_digits(fraction)
+  claim is_plain_decimal(result)
+  claim written_value(result) == value_of_parts(is_negative, whole, fraction)
+
+  sign = if is_negative { "-" } else { "" }
+  if fraction.is_empty() { "{sign}{whole}" } else { "{sign}{whole}.{fraction}" }
 }
 
 // ## What a decimal means
@@ -154,15 +184,39 @@ pub spec fn digit_count(text: [u8]) -> Int {
 
 pub spec fn written_value(text: [u8]) -> Fraction {
   (whole, after_point) = unsigned(text).cut('.')
-  fraction = after_point else []
-  bottom = pow10(fraction.size)
-  magnitude = value_of_digits(whole, 10) * bottom + value_of_digits(fraction, 10)
-  Fraction { top: if text.starts_with("-") { -magnitude } else { magnitude }, bottom }
+  value_of_parts(text.starts_with("-"), whole, after_point else [])
 }
 
-proof fn value_of_joined(front: [u8], back: [u8]) {
-  claim value_of_digits(front + back, 10)
-    == value_of_digits(front, 10) * pow10(back.size) + value_of_digits(back, 10)
+spec fn value_of_parts(is_negative: Bool, whole: [u8], fraction: [u8]) -> Fraction {
+  bottom = pow10(fraction.size)
+  magnitude = value_of_digits(whole, 10) * bottom + value_of_digits(fraction, 10)
+  Fraction { top: signed(is_negative, magnitude), bottom }
+}
 
-  if back.size > 0 { value_of_joined(front, back[..back.size - 1]) }
+spec fn signed(is_negative: Bool, magnitude: Int) -> Int {
+  if is_negative { -magnitude } else { magnitude }
+}
+
+pub spec fn is_printed_as(exact: Ratio, text: [u8]) -> Bool {
+  is_plain_decimal(text) and is_within_rounding(written_value(text), exact)
+}
+
+// The error is at most half of the 15th significant digit, and at most a half. It's also at most 5
+// parts in 10^15 of the number, so the sign is kept, and only a zero is printed as one.
+spec fn is_within_rounding(printed: Fraction, exact: Ratio) -> Bool {
+  error = distance(printed, exact)
+  (every places: Size {
+    if exact.top().abs() * pow10(places) < 1_000_000_000_000_000 * exact.bottom() {
+      2 * error.top * pow10(places) <= error.bottom
+    }
+  })
+    and 2 * error.top <= error.bottom
+    and 1_000_000_000_000_000 * error.top <= 5 * exact.top().abs() * printed.bottom
+}
+
+spec fn distance(printed: Fraction, exact: Ratio) -> Fraction {
+  Fraction {
+    top: (printed.top * exact.bottom() - exact.top() * printed.bottom).abs(),
+    bottom: printed.bottom * exact.bottom(),
+  }
 }

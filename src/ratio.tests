@@ -35,6 +35,11 @@ test "printing keeps 15 significant digits, however small the number" {
   expect number("1.000000000000015").decimal() == "1.00000000000002"
 }
 
+test "a long whole part keeps all of its digits" {
+  expect number("1234567890123456789.4").decimal() == "1234567890123456789"
+  expect number("-1234567890123456789.5").decimal() == "-1234567890123456790"
+}
+
 test "a long sum keeps a small denominator" {
   var total = number("0")
   for _ in 0..100 { total = total.plus(number("0.1")).plus(number("0.01")) }
