@@ -45,6 +45,18 @@ test "a mapping is replaced by a later one in either direction, once that's avai
   expect selected("2015-01-01", [], mappings) == "other second"
 }
 
+test "of two mappings of one day, the one with the later id is in force" {
+  (first, second) = each(("10", "9"), ("9", "10"))
+  mappings = [mapping(first, "2010-01-01"), mapping(second, "2010-01-01")]
+  expect selected("2010-01-01", [], mappings) == "9"
+}
+
+test "a mapping's id can't be used twice, once both are available" {
+  mappings = [mapping("m", "2010-01-01"), mapping("m", "9999-12-31", from: "oldest", to: "old")]
+  expect selected("9999-12-30", [], mappings) == "m"
+  expect selected("9999-12-31", [], mappings) fails Invalid { .. }
+}
+
 test "a faulty entry only matters once it's available" {
   faulty = each(`{"published": "2021-01-01", "id": 7}`, release("a", "2021-01-01"))
   releases = [release("a", "2020-01-01"), faulty]
