@@ -71,12 +71,19 @@ fn Concordance.counterpart(self, group: Set<Code>) -> Set<Code>? {
       }
   }
 
+  claim (result is not none) == is_isolated(self, group)
+  claim if result is some(found) {
+    every code: Code {
+      found.has(code) == any pair in @pairs { group.has(pair.from) and pair.to == code }
+    }
+  }
+
   found = @image(group)
   if @preimage(found) == group { found } else { none }
 }
 
 // The mappings that lead from one classification to another, each turned to face that way.
-pub type Route { steps: List<Concordance> }
+pub type Route { pub readonly steps: List<Concordance> }
 
 // Returns the shortest route from `start` to each classification that it can reach. Of two as
 // short, it takes the one with the earlier step that comes later in `concordances`.
@@ -98,8 +105,18 @@ pub fn routes_from(start: Name, concordances: [Concordance]) -> Map<Name, Route>
 
 // Returns, in order, the industries at the route's end that cover exactly the group's activities.
 pub fn Route.counterpart(self, group: [Code]) -> List<Code>? {
+  claim (result is not none) == stays_whole(group, @steps)
+  claim if result is some(found) { is_counterpart(found, group, @steps) }
+
   var found = Set.of(group)
-  for step in @steps { found = try step.counterpart(found) }
+  for at, step in @steps {
+    invariant stays_whole(group, @steps[..at])
+    invariant every code: Code { found.has(code) == reaches(group, @steps[..at], code) }
+
+    prove is_isolated(step, found) == keeps_whole(step, group, @steps[..at])
+    found = try step.counterpart(found)
+  }
+
   found.keys().sorted()
 }
 
@@ -116,4 +133,83 @@ pub fn Route.smallest_group(self, industry: Code) -> List<Code>? {
 
   members = group.keys().sorted()
   if @counterpart(members) is none { none } else { members }
+}
+
+// ## Terms for the claims
+
+// The mapping lists each industry of the group, and merges none of them with one outside it.
+spec fn is_isolated(step: Concordance, group: Set<Code>) -> Bool {
+  (every code in group {
+    any pair in step.pairs { pair.from == code }
+  })
+    and every one in step.pairs {
+      every other in step.pairs {
+        if one.to == other.to { group.has(one.from) == group.has(other.from) }
+      }
+    }
+}
+
+// Some activity of the group may be in this industry, at the end of the steps.
+pub spec fn reaches(group: [Code], steps: [Concordance], code: Code) -> Bool {
+  last = steps.last() else return group.has(code)
+  any pair in last.pairs {
+    pair.to == code and reaches(group, steps[..steps.size - 1], pair.from)
+  }
+}
+
+// The step lists each industry that the group has reached, and merges none with one that it hasn't.
+spec fn keeps_whole(step: Concordance, group: [Code], earlier: [Concordance]) -> Bool {
+  (every code: Code {
+    if reaches(group, earlier, code) {
+      any pair in step.pairs { pair.from == code }
+    }
+  })
+    and every one in step.pairs {
+      every other in step.pairs {
+        if one.to == other.to {
+          reaches(group, earlier, one.from) == reaches(group, earlier, other.from)
+        }
+      }
+    }
+}
+
+pub spec fn stays_whole(group: [Code], steps: [Concordance]) -> Bool {
+  every at, step in steps { keeps_whole(step, group, steps[..at]) }
+}
+
+// The group stays whole, and `found` has each industry that it reaches, just once.
+pub spec fn is_counterpart(found: [Code], group: [Code], steps: [Concordance]) -> Bool {
+  stays_whole(group, steps)
+    and found.all_distinct(code => code)
+    and every code: Code { found.has(code) == reaches(group, steps, code) }
+}
+
+// An activity has a home industry in each classification, and each step lists its move.
+pub spec fn is_activity(homes: [Code], steps: [Concordance]) -> Bool {
+  homes.size == steps.size + 1 and every at, step in steps {
+    any pair in step.pairs { pair.from == homes[at] and pair.to == homes[at + 1] }
+  }
+}
+
+// However long the chain, an activity is in the counterpart exactly if it's in the group.
+pub proof fn covers_the_same_activities(
+  found: [Code],
+  group: [Code],
+  steps: [Concordance],
+  homes: [Code],
+) {
+  require is_counterpart(found, group, steps), is_activity(homes, steps)
+  claim found.has(homes[steps.size]) == group.has(homes[0])
+
+  follows_activity(group, steps, homes, steps.size)
+}
+
+proof fn follows_activity(group: [Code], steps: [Concordance], homes: [Code], done: Int) {
+  require stays_whole(group, steps), is_activity(homes, steps), 0 <= done <= steps.size
+  claim reaches(group, steps[..done], homes[done]) == group.has(homes[0])
+
+  if done > 0 {
+    follows_activity(group, steps, homes, done - 1)
+    prove keeps_whole(steps[done - 1], group, steps[..done - 1])
+  }
 }

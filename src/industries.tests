@@ -45,6 +45,17 @@ test "mappings are chained" {
   expect listed(route.smallest_group("C")) == "none"
 }
 
+test "a merger at any step of a long chain leaves only the whole group a counterpart" {
+  merged = each(0..4)
+  names = ["new", "c1", "c2", "c3", "old"]
+  route = route_to_old(List.filled_by(4, at => {
+    concordance(names[at], names[at + 1], if at == merged { "a,a b,a b,b" } else { "a,a b,b" })
+  }))
+
+  expect listed(route.counterpart([each("a", "b")])) == "none"
+  expect listed(route.counterpart(["b", "a", "b"])) == "a b"
+}
+
 test "a direct mapping is preferred to a chain" {
   route = route_to_old([
     concordance("old", "new", "1,A 2,B"),
