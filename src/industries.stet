@@ -20,6 +20,8 @@ pub fn Concordance.parse(mapping: Mapping, pairs_csv: Str) -> Concordance {
 }
 
 fn Concordance.reversed(self) -> Concordance {
+  claim is_reverse(result, self)
+
   Concordance {
     from: @to,
     to: @from,
@@ -88,19 +90,63 @@ pub type Route { pub readonly steps: List<Concordance> }
 // Returns the shortest route from `start` to each classification that it can reach. Of two as
 // short, it takes the one with the earlier step that comes later in `concordances`.
 pub fn routes_from(start: Name, concordances: [Concordance]) -> Map<Name, Route> {
-  steps = concordances.reversed().flat_map(concordance => [concordance, concordance.reversed()])
+  claim every end, route in result { leads(route.steps, start, end, concordances) }
+
+  // No mapping leads out of what was reached, or gives a shorter way to any of it.
+  claim result.get(start) is some(route) and route.steps.is_empty()
+  claim every mapping in concordances {
+    is_followed(result, mapping.from, mapping.to) and is_followed(result, mapping.to, mapping.from)
+  }
+
+  steps = both_ways(concordances)
   var routes = Map<Name, Route>(), waiting = Deque<Name>()
   routes[start] = Route { steps: [] }
   waiting.push_back(start)
   while waiting.pop_front() is some(reached) {
-    for step in steps {
+    invariant every end, route in routes { leads(route.steps, start, end, concordances) }
+    invariant routes.get(start) is some(route) and route.steps.is_empty()
+    invariant is_nearest_first(waiting.items(), routes)
+    invariant every name in waiting.items() {
+      every end: Name { length(routes, end) <= length(routes, name) + 1 }
+    }
+
+    invariant every step in steps {
+      waiting.items().has(step.from) or is_followed(routes, step.from, step.to)
+    }
+
+    spec depth = length(routes, reached)
+    for at, step in steps {
+      invariant every end, route in routes { leads(route.steps, start, end, concordances) }
+      invariant routes.get(start) is some(route) and route.steps.is_empty()
+      invariant routes.has(reached) and length(routes, reached) == depth
+      invariant every end: Name { length(routes, end) <= depth + 1 }
+      invariant is_nearest_first(waiting.items(), routes)
+      invariant every name in waiting.items() { depth <= length(routes, name) }
+      invariant every index, other in steps {
+        waiting.items().has(other.from)
+          or (other.from == reached and index >= at)
+          or is_followed(routes, other.from, other.to)
+      }
+
       if step.from != reached or routes.has(step.to) { continue }
+      proof leads_on(routes[reached].steps, step, start, concordances)
       routes[step.to] = Route { steps: routes[reached].steps + [step] }
       waiting.push_back(step.to)
     }
   }
 
   routes
+}
+
+// Returns each mapping in both directions, with the last one first.
+fn both_ways(concordances: [Concordance]) -> List<Concordance> {
+  claim every step in result { is_given(step, concordances) }
+  claim every mapping in concordances {
+    (any step in result { step.from == mapping.from and step.to == mapping.to })
+      and any step in result { step.from == mapping.to and step.to == mapping.from }
+  }
+
+  concordances.reversed().flat_map(concordance => [concordance, concordance.reversed()])
 }
 
 // Returns, in order, the industries at the route's end that cover exactly the group's activities.
@@ -136,6 +182,51 @@ pub fn Route.smallest_group(self, industry: Code) -> List<Code>? {
 }
 
 // ## Terms for the claims
+
+// The steps go from `start` to `end`, each beginning where the last one ended.
+pub spec fn leads(steps: [Concordance], start: Name, end: Name, mappings: [Concordance]) -> Bool {
+  last = steps.last() else return start == end
+  last.to == end
+    and is_given(last, mappings)
+    and leads(steps[..steps.size - 1], start, last.from, mappings)
+}
+
+spec fn is_given(step: Concordance, mappings: [Concordance]) -> Bool {
+  opaque
+  any mapping in mappings { step == mapping or is_reverse(step, mapping) }
+}
+
+spec fn is_reverse(step: Concordance, mapping: Concordance) -> Bool {
+  step.from == mapping.to
+    and step.to == mapping.from
+    and step.pairs.size == mapping.pairs.size
+    and every at, pair in mapping.pairs {
+      step.pairs[at].from == pair.to and step.pairs[at].to == pair.from
+    }
+}
+
+// If `from` has a route then so does `to`, and it's at most one step longer.
+pub spec fn is_followed(routes: Map<Name, Route>, from: Name, to: Name) -> Bool {
+  if routes.has(from) {
+    routes.has(to) and length(routes, to) <= length(routes, from) + 1
+  } else {
+    true
+  }
+}
+
+spec fn length(routes: Map<Name, Route>, end: Name) -> Int { routes.get(end)?.steps.size else 0 }
+
+spec fn is_nearest_first(names: [Name], routes: Map<Name, Route>) -> Bool {
+  every at in 0..names.size {
+    routes.has(names[at])
+      and every before in 0..at { length(routes, names[before]) <= length(routes, names[at]) }
+  }
+}
+
+proof fn leads_on(steps: [Concordance], step: Concordance, start: Name, mappings: [Concordance]) {
+  require leads(steps, start, step.from, mappings), is_given(step, mappings)
+  claim leads(steps + [step], start, step.to, mappings)
+}
 
 // The mapping lists each industry of the group, and merges none of them with one outside it.
 spec fn is_isolated(step: Concordance, group: Set<Code>) -> Bool {

@@ -65,6 +65,13 @@ test "a direct mapping is preferred to a chain" {
   expect listed(route.counterpart(["A"])) == "1"
 }
 
+test "of two chains as short, the one that starts with the later mapping is used" {
+  (left, right) = (concordance("new", "left", "A,l"), concordance("right", "new", "r,A"))
+  ends: List<Concordance> = [concordance("left", "old", "l,1"), concordance("right", "old", "r,2")]
+  expect listed(route_to_old(ends + [left, right]).counterpart(["A"])) == "2"
+  expect listed(route_to_old(ends + [right, left]).counterpart(["A"])) == "1"
+}
+
 test "a classification is its own counterpart, and reaches no other without a mapping" {
   routes = routes_from("new", [concordance("old", "middle", "1,a")])
   expect routes.keys() == ["new"]
