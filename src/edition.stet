@@ -13,17 +13,34 @@ pub type Edition {
   releases: List<Name> = [],
   cells: Map<Code, Map<Period, Cell>> = Map(),
 }
+  claim every _, by_period in @cells {
+    every period, cell in by_period { @span.has(period) and cell.release < @releases.size }
+  }
 
 // `release` is a position in the edition's releases.
 data Cell { figure: Figure, release: Size }
 
 // The editions are in the order of their first releases.
 pub type Editions { by_name: Map<Name, Edition> }
+  claim every name, edition in @by_name { edition.name == name }
 
 pub fn Editions.new() -> Editions { Editions { by_name: Map() } }
 
 // Takes the releases in order of publication. Each revises just the figures that it lists.
 pub fn Editions.add(edit self, release: Release, table_csv: Str) {
+  claim if succeeds and read_table(table_csv, release.frequency) returns rows {
+    @by_name.get(release.edition) is some(revised)
+      and revised.base_year == release.base_year
+      and revised.classification == release.classification
+      and is_revision(revised, (old @by_name).get(release.edition), release.id, rows)
+  }
+
+  claim every other: Name {
+    other == release.edition or identical(@by_name.get(other), (old @by_name).get(other))
+  }
+
+  claim (old @by_name).keys().is_prefix_of(@by_name.keys())
+
   rows = read_table(table_csv, release.frequency)
   first_row = rows.first() else fail Invalid { reason: "the table has no figures" }
 
@@ -38,16 +55,43 @@ pub fn Editions.add(edit self, release: Release, table_csv: Str) {
     fail Invalid { reason: "it changes the base year or the classification of its edition" }
   }
 
-  position = edition.releases.size
-  edition.releases.push(release.id)
-  for row in take rows {
-    edit cells = edition.cells.get_or_insert(row.industry, Map())
+  edition.revise(release, rows)
+}
+
+fn Edition.revise(edit self, release: Release, take rows: List<Row>) {
+  claim succeeds == (old rows).all_distinct(row => (row.industry, row.period))
+  claim if succeeds { is_revision(self, old self, release.id, old rows) }
+
+  spec before = self
+  position = @releases.size
+  @releases.push(release.id)
+  for at, row in take rows {
+    invariant @releases == before.releases + [release.id]
+    invariant (old rows)[..at].all_distinct(done => (done.industry, done.period))
+    invariant every done in (old rows)[..at] {
+      cell_in(@cells, done.industry, done.period) is some(cell)
+        and cell.figure == done.figure
+        and cell.release == position
+    }
+
+    invariant every code: Code {
+      every period: Period {
+        lists((old rows)[..at], code, period)
+          or cell_in(@cells, code, period) == cell_in(before.cells, code, period)
+      }
+    }
+
+    invariant every _, by_period in @cells {
+      every period, cell in by_period { @span.has(period) and cell.release < @releases.size }
+    }
+
+    edit cells = @cells.get_or_insert(row.industry, Map())
     if cells.get(row.period) is some(cell) and cell.release == position {
       label = release.frequency.label(row.period)
       fail Invalid { reason: "it has two figures for {row.industry} in {label}" }
     }
 
-    edition.span = edition.span.joined(Span.of(row.period))
+    @span = @span.joined(Span.of(row.period))
     cells[row.period] = Cell { figure: take row.figure, release: position }
   }
 }
@@ -55,6 +99,12 @@ pub fn Editions.add(edit self, release: Release, table_csv: Str) {
 // A late correction to an old edition doesn't make it the newest, and nor does a new edition with
 // an earlier base year. Of two with the same base year, the newer is the one that began later.
 pub fn Editions.newest_first(take self) -> List<Edition> {
+  claim is_permutation(result, (old @by_name).values())
+  claim result.all_distinct(edition => edition.name)
+  claim every rank, older in result {
+    every newer in result[..rank] { newer.base_year >= older.base_year }
+  }
+
   var editions = List<Edition>()
   for _, edition in take @by_name { editions.push(edition) }
   editions.sort_by(edition => edition.base_year)
@@ -67,18 +117,31 @@ pub fn Edition.industries(self) -> List<Code> { @cells.keys().sorted() }
 // Returns the figure for these industries together.
 pub fn Edition.figure(self, group: [Code], period: Period) -> Figure {
   require not group.is_empty()
+  claim @gives(group, period, result)
 
   figure.total(group.map(code => @cell(code, period)?.figure else Figure.missing))
 }
 
 // Returns the releases that `figure` draws on, in order of publication.
 pub fn Edition.sources(self, group: [Code], period: Period) -> List<Name> {
+  claim @are_sources(group, period, result)
+
   var positions = group.filter_map(code => @cell(code, period)?.release).sorted()
   positions.dedup()
+  prove every position in positions {
+    any code in group { cell_in(@cells, code, period)?.release == position }
+  }
+
+  prove every code in group {
+    if cell_in(@cells, code, period) is some(cell) { positions.has(cell.release) }
+  }
+
   positions.map(position => @releases[position])
 }
 
 fn Edition.cell(self, code: Code, period: Period) -> read Cell? {
+  claim identical(result, cell_in(@cells, code, period))
+
   (try @cells.get(code)).get(period)
 }
 
@@ -92,14 +155,70 @@ fn read_table(text: Str, frequency: Frequency) -> List<Row> {
   var reader = csv.named_reader(text, ',') catch e { fail Invalid { reason: "{e}" } }
   while reader.next() catch e { fail Invalid { reason: "{e}" } } {
     line = reader.decode<Line>() catch e { fail Invalid { reason: "{e}" } }
-    period = frequency.parse(line.period)
-      else fail Invalid { reason: "line {reader.line}: expected a period like {frequency.example}" }
-    figure = Figure.parse(line.value) else fail Invalid {
-      reason: "line {reader.line}: expected a decimal, the word suppressed or an empty value",
-    }
-
-    rows.push(Row { industry: line.industry, period, figure })
+    rows.push(line.row(frequency, reader.line))
   }
 
   rows
+}
+
+fn Line.row(take self, frequency: Frequency, number: Int) -> Row {
+  claim if succeeds {
+    result.industry == old @industry
+      and frequency.parse(old @period) == result.period
+      and figure.is_written_as(result.figure, old @value)
+  }
+
+  period = frequency.parse(@period)
+    else fail Invalid { reason: "line {number}: expected a period like {frequency.example}" }
+  value = Figure.parse(@value) else fail Invalid {
+    reason: "line {number}: expected a decimal, the word suppressed or an empty value",
+  }
+
+  Row { industry: @industry, period, figure: value }
+}
+
+// ## Terms for the claims
+
+spec fn cell_in(cells: Map<Code, Map<Period, Cell>>, code: Code, period: Period) -> Cell? {
+  (try cells.get(code)).get(period)
+}
+
+// What the edition's latest release to list this industry and period said of it.
+pub spec fn Edition.published(self, code: Code, period: Period) -> Figure {
+  cell_in(@cells, code, period)?.figure else Figure.missing
+}
+
+// The id of that release.
+pub spec fn Edition.published_in(self, code: Code, period: Period) -> Name? {
+  @releases.get((try cell_in(@cells, code, period)).release)
+}
+
+pub spec fn Edition.gives(self, group: [Code], period: Period, total: Figure) -> Bool {
+  figure.is_total(total, group.map(code => @published(code, period)))
+}
+
+pub spec fn Edition.are_sources(self, group: [Code], period: Period, ids: [Name]) -> Bool {
+  every id: Name {
+    ids.has(id) == any code in group { @published_in(code, period) == id }
+  }
+}
+
+spec fn lists(rows: [Row], code: Code, period: Period) -> Bool {
+  any row in rows { row.industry == code and row.period == period }
+}
+
+// Each row's figure is now the edition's, under the release's id, and all else is as it was.
+spec fn is_revision(after: Edition, before: Edition?, id: Name, rows: [Row]) -> Bool {
+  (every row in rows {
+    after.published(row.industry, row.period) == row.figure
+      and after.published_in(row.industry, row.period) == id
+  })
+    and every code: Code {
+      every period: Period {
+        if not lists(rows, code, period) {
+          after.published(code, period) == (before?.published(code, period) else Figure.missing)
+            and after.published_in(code, period) == before?.published_in(code, period)
+        }
+      }
+    }
 }
