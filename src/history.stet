@@ -1,4 +1,6 @@
 // Decides which series there are, and what each says of every period.
+part proofs/history
+
 import ./catalog { Name }
 import ./edition { Edition }
 import ./figure { Figure }
@@ -31,9 +33,11 @@ pub data Source {
 
 // The editions have the newest first, and the routes lead from its classification.
 pub type History { editions: List<Edition>, routes: Map<Name, Route>, pub readonly span: Span }
+  claim @editions.all_distinct(edition => edition.name)
 
 pub fn History.new(take editions: List<Edition>, concordances: [Concordance]) -> History {
   require not editions.is_empty()
+  proved require editions.all_distinct(edition => edition.name)
   claim every listed in result.editions {
     result.span.first <= listed.span.first and listed.span.last <= result.span.last
   }
@@ -62,46 +66,39 @@ pub fn History.rows(self, series: [Code]) -> List<Row> {
   claim result.size == @span.last - @span.first + 1
   claim every at, row in result { row.period == @span.first + at }
   claim every row in result { follows_source(row) }
+  claim marks_breaks(result)
+  claim has_one_factor_per_stretch(result)
 
   counterparts = @editions.map(edition => @counterpart(series, edition))
   figures = List.filled_by(@editions.size, rank => @figures(@editions[rank], counterparts[rank]))
   points = splice.splice(figures, @span.size())
   breaks = splice.breaks(points)
 
-  var rows = List<Row>()
-  for at, found in points {
-    invariant rows.size == at
-    invariant every done, row in rows { row.period == @span.first + done and follows_source(row) }
-
-    period = @span.first + at
-    rows.push(match found {
-      some(point) => Row {
-        period,
-        reading: reading_of(point),
-        source: @source(period, point, counterparts[point.edition]),
-        is_break: breaks[at],
-      }
-      none => Row {
-        period,
-        reading: :absent(@absence(period, counterparts)),
-        source: none,
-        is_break: false,
-      }
-    })
-  }
-
+  rows =
+    List.filled_by(points.size, at => @row(@span.first + at, points[at], breaks[at], counterparts))
+  proof rows_keep_breaks(self, rows, points)
+  proof rows_keep_stretches(self, rows, points)
   rows
 }
 
-// A value is its source's figure times a positive factor, and a suppressed figure stays suppressed.
-pub spec fn follows_source(row: Row) -> Bool {
-  source = row.source else return row.reading is :absent(_)
-  source.factor.top() > 0 and match source.figure {
-    :amount(amount) => row.reading is :value(value)
-      and value.top() == amount.top() * source.factor.top()
-      and value.bottom() == amount.bottom() * source.factor.bottom()
-    :suppressed => row.reading is :absent(:suppressed)
-    :missing => false
+fn History.row(
+  self,
+  period: Period,
+  found: Point?,
+  is_break: Bool,
+  counterparts: [Counterpart],
+) -> Row {
+  proved require if found is some(point) { point.link.factor.top() > 0 }
+  claim result.period == period and result.is_break == is_break and @shows(result, found)
+
+  match found {
+    some(point) => Row {
+      period,
+      reading: reading_of(point),
+      source: @source(period, point, counterparts[point.edition]),
+      is_break,
+    }
+    none => Row { period, reading: :absent(@absence(period, counterparts)), source: none, is_break }
   }
 }
 
@@ -147,4 +144,70 @@ fn History.absence(self, period: Period, counterparts: [Counterpart]) -> Absence
     :found(_) => :not_published
     :lacking(reason) => reason
   }
+}
+
+// ## Terms for the claims
+
+// A value is its source's figure times a positive factor, and a suppressed figure stays suppressed.
+pub spec fn follows_source(row: Row) -> Bool {
+  source = row.source else return row.reading is :absent(_)
+  source.factor.top() > 0 and match source.figure {
+    :amount(amount) => row.reading is :value(value)
+      and value.top() == amount.top() * source.factor.top()
+      and value.bottom() == amount.bottom() * source.factor.bottom()
+    :suppressed => row.reading is :absent(:suppressed)
+    :missing => false
+  }
+}
+
+// A row is marked exactly if it has a value, on another basis than the last value before it.
+pub spec fn marks_breaks(rows: [Row]) -> Bool {
+  every at, row in rows {
+    row.is_break
+      == (basis_of(row) is some(basis)
+        and latest_basis(rows[..at]) is some(earlier)
+        and basis != earlier)
+  }
+}
+
+spec fn basis_of(row: Row) -> Name? {
+  if row.reading is :value(_) { row.source?.basis } else { none }
+}
+
+spec fn latest_basis(rows: [Row]) -> Name? {
+  last = try rows.last()
+  basis_of(last) else latest_basis(rows[..rows.size - 1])
+}
+
+pub spec fn has_one_factor_per_stretch(rows: [Row]) -> Bool {
+  every at in 1..rows.size {
+    if rows[at - 1].source is some(a) and rows[at].source is some(b) and a.edition == b.edition {
+      a.factor == b.factor and a.linked_at == b.linked_at and a.basis == b.basis
+    }
+  }
+}
+
+// However far apart they are, two values with no mark between them are in the same prices.
+pub proof fn no_break_is_hidden(rows: [Row], early: Int, late: Int) {
+  require marks_breaks(rows), 0 <= early <= late < rows.size
+  require every at in early + 1..=late { not rows[at].is_break }
+  claim if basis_of(rows[early]) is some(a) and basis_of(rows[late]) is some(b) { a == b }
+
+  basis_carries_on(rows, early, late)
+}
+
+// Any two values in a stretch of one edition stand in the proportion that it published.
+pub proof fn stretch_keeps_growth(rows: [Row], edition: Name, early: Int, late: Int) {
+  require has_one_factor_per_stretch(rows), every row in rows { follows_source(row) }
+  require 0 <= early <= late < rows.size
+  require every at in early..=late { rows[at].source?.edition == edition }
+  claim if rows[early].source?.figure is some(:amount(a))
+      and rows[late].source?.figure is some(:amount(b)) {
+    rows[early].reading is :value(new_a)
+      and rows[late].reading is :value(new_b)
+      and new_b.top() * new_a.bottom() * (a.top() * b.bottom())
+        == new_a.top() * new_b.bottom() * (b.top() * a.bottom())
+  }
+
+  factor_carries_on(rows, edition, early, late)
 }

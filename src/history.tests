@@ -69,3 +69,12 @@ test "periods between editions, and those before an industry begins, are still l
   expect readings(history, ["A"]) == "4 not_published |3 not_published"
   expect readings(history, ["B"]) == "not_published not_published not_published 0"
 }
+
+test "a break is marked on both sides of an unlinked stretch, at the next row with a value" {
+  history = history_of([
+    (2000, "new", "A,2001,4 A,2002,5"),
+    (2010, "new", "A,2000,3 A,2003,suppressed A,2005,7"),
+  ])
+  expect readings(history, ["A"]) == "3 |4 5 suppressed not_published |7"
+  expect history.rows(["A"]).count(row => row.is_break) == 2
+}
