@@ -68,9 +68,11 @@ pub fn History.rows(self, series: [Code]) -> List<Row> {
   claim every row in result { follows_source(row) }
   claim marks_breaks(result)
   claim has_one_factor_per_stretch(result)
+  claim every row in result { @is_sourced(row, series) }
+  claim @is_spliced(result, @figures(@counterparts(series)))
 
-  counterparts = @editions.map(edition => @counterpart(series, edition))
-  figures = List.filled_by(@editions.size, rank => @figures(@editions[rank], counterparts[rank]))
+  counterparts = @counterparts(series)
+  figures = @figures(counterparts)
   points = splice.splice(figures, @span.size())
   breaks = splice.breaks(points)
 
@@ -78,6 +80,16 @@ pub fn History.rows(self, series: [Code]) -> List<Row> {
     List.filled_by(points.size, at => @row(@span.first + at, points[at], breaks[at], counterparts))
   proof rows_keep_breaks(self, rows, points)
   proof rows_keep_stretches(self, rows, points)
+  prove every at in 0..rows.size { @is_sourced(rows[at], series) } by {
+    row_keeps_source(self, rows[at], points[at], at, series, counterparts, figures)
+  }
+
+  prove every at in 0..rows.size {
+    @takes_newest(rows[at], figures, at) and @is_linked(rows, figures, at)
+  } by {
+    row_keeps_link(self, rows, points, figures, at)
+  }
+
   rows
 }
 
@@ -90,6 +102,7 @@ fn History.row(
 ) -> Row {
   proved require if found is some(point) { point.link.factor.top() > 0 }
   claim result.period == period and result.is_break == is_break and @shows(result, found)
+  claim @explains(result, found, counterparts)
 
   match found {
     some(point) => Row {
@@ -105,14 +118,33 @@ fn History.row(
 // A series' industries in one edition, or why it has none.
 type Counterpart = found(List<Code>) | lacking(Absence)
 
+// Returns the series' counterpart in each edition.
+fn History.counterparts(self, series: [Code]) -> List<Counterpart> {
+  claim @are_counterparts(result, series)
+
+  @editions.map(edition => @counterpart(series, edition))
+}
+
 fn History.counterpart(self, series: [Code], edition: Edition) -> Counterpart {
+  claim @is_counterpart(result, series, edition)
+
   route = @routes.get(edition.classification) else return :lacking(:no_mapping)
   :found(route.counterpart(series) else return :lacking(:no_counterpart))
 }
 
-fn History.figures(self, edition: Edition, counterpart: Counterpart) -> List<Figure> {
-  :found(group) = counterpart else return List.filled(@span.size(), Figure.missing)
-  List.filled_by(@span.size(), at => edition.figure(group, @span.first + at))
+// Returns what each edition published for its counterpart, in each period.
+fn History.figures(self, counterparts: [Counterpart]) -> List<List<Figure>> {
+  require counterparts.size == @editions.size
+  claim @are_published(result, counterparts)
+
+  List.filled_by(@editions.size, rank => figures_in(@editions[rank], counterparts[rank], @span))
+}
+
+fn figures_in(edition: Edition, counterpart: Counterpart, span: Span) -> List<Figure> {
+  claim are_figures_in(result, edition, counterpart, span)
+
+  :found(group) = counterpart else return List.filled(span.size(), Figure.missing)
+  List.filled_by(span.size(), at => edition.figure(group, span.first + at))
 }
 
 fn reading_of(point: Point) -> Reading {
@@ -185,6 +217,141 @@ pub spec fn has_one_factor_per_stretch(rows: [Row]) -> Bool {
       a.factor == b.factor and a.linked_at == b.linked_at and a.basis == b.basis
     }
   }
+}
+
+// The row's figure is what the edition and releases that it names published, in its period, for the
+// series' counterpart. Or it has no source, and the newest edition to cover the period says why.
+pub spec fn History.is_sourced(self, row: Row, series: [Code]) -> Bool {
+  match row.source {
+    some(source) => (any edition in @editions {
+      cites(source, edition, row.period)
+        and @is_counterpart(:found(source.industries), series, edition)
+    })
+      and any basis in @editions {
+        basis.name == source.basis and basis.base_year == source.base_year
+      }
+    none => row.reading is :absent(reason) and match @covering(row.period) {
+      some(rank) => reason == (@obstacle(series, @editions[rank]) else Absence.not_published)
+      none => reason is :not_published
+    }
+  }
+}
+
+spec fn cites(source: Source, edition: Edition, period: Period) -> Bool {
+  source.edition == edition.name
+    and edition.gives(source.industries, period, source.figure)
+    and edition.are_sources(source.industries, period, source.releases)
+}
+
+spec fn History.covering(self, period: Period) -> Int? {
+  @editions.find_where(edition => edition.span.first <= period <= edition.span.last)
+}
+
+// Why the series can't be found in the edition, if it can't.
+spec fn History.obstacle(self, series: [Code], edition: Edition) -> Absence? {
+  route = @routes.get(edition.classification) else return :no_mapping
+  if industries.stays_whole(series, route.steps) { none } else { :no_counterpart }
+}
+
+spec fn History.is_counterpart(
+  self,
+  counterpart: Counterpart,
+  series: [Code],
+  edition: Edition,
+) -> Bool {
+  match counterpart {
+    :found(group) => @routes.get(edition.classification) is some(route)
+      and industries.is_counterpart(group, series, route.steps)
+    :lacking(reason) => @obstacle(series, edition) == reason
+  }
+}
+
+spec fn History.are_counterparts(self, counterparts: [Counterpart], series: [Code]) -> Bool {
+  counterparts.size == @editions.size
+    and every rank, edition in @editions { @is_counterpart(counterparts[rank], series, edition) }
+}
+
+spec fn History.are_published(self, figures: [List<Figure>], counterparts: [Counterpart]) -> Bool {
+  figures.size == @editions.size
+    and counterparts.size == @editions.size
+    and every rank, edition in @editions {
+      are_figures_in(figures[rank], edition, counterparts[rank], @span)
+    }
+}
+
+spec fn are_figures_in(
+  figures: [Figure],
+  edition: Edition,
+  counterpart: Counterpart,
+  span: Span,
+) -> Bool {
+  figures.size == span.last - span.first + 1 and every at in 0..figures.size {
+    match counterpart {
+      :found(group) => edition.gives(group, span.first + at, figures[at])
+      :lacking(_) => figures[at] is :missing
+    }
+  }
+}
+
+// Given each edition's figures, every row has the newest one, linked next to the join.
+pub spec fn History.is_spliced(self, rows: [Row], figures: [List<Figure>]) -> Bool {
+  every at in 0..rows.size {
+    @takes_newest(rows[at], figures, at) and @is_linked(rows, figures, at)
+  }
+}
+
+spec fn History.rank(self, name: Name) -> Int {
+  @editions.find_where(edition => edition.name == name) else @editions.size
+}
+
+spec fn figure_at(figures: [List<Figure>], rank: Int, at: Int) -> Figure? {
+  (try figures.get(rank)).get(at)
+}
+
+spec fn History.takes_newest(self, row: Row, figures: [List<Figure>], at: Int) -> Bool {
+  passed_over = if row.source is some(source) { @rank(source.edition) } else { @editions.size }
+  every rank in 0..passed_over { figure_at(figures, rank, at) is some(:missing) }
+}
+
+// The factor takes the edition's own figure for `linked_at` exactly to that row's value, and no
+// usable overlap is nearer. Or there's none at all, and the edition keeps its own prices.
+spec fn History.is_linked(self, rows: [Row], figures: [List<Figure>], at: Int) -> Bool {
+  source = rows.get(at)?.source else return true
+  rank = @rank(source.edition)
+  match source.linked_at {
+    some(period) => {
+      join = period - @span.first
+      @is_overlap(rows, figures, rank, join)
+        and meets(source, figure_at(figures, rank, join), rows[join])
+        and every other in 0..rows.size {
+          if @is_overlap(rows, figures, rank, other) {
+            if other >= at { at <= join <= other } else { other <= join }
+          }
+        }
+    }
+    none => source.factor.top() == source.factor.bottom()
+      and source.basis == source.edition
+      and every other in 0..rows.size { not @is_overlap(rows, figures, rank, other) }
+  }
+}
+
+// A newer edition gave the row a value, this one has an amount of the same sign, and neither is
+// zero.
+spec fn History.is_overlap(self, rows: [Row], figures: [List<Figure>], rank: Int, at: Int) -> Bool {
+  0 <= at < rows.size
+    and rows[at].source is some(newer)
+    and @rank(newer.edition) < rank
+    and rows[at].reading is :value(value)
+    and figure_at(figures, rank, at) is some(:amount(amount))
+    and value.top() * amount.top() > 0
+}
+
+spec fn meets(source: Source, own: Figure?, newer: Row) -> Bool {
+  own is some(:amount(amount))
+    and newer.reading is :value(value)
+    and newer.source?.basis == source.basis
+    and source.factor.top() * amount.top() * value.bottom()
+      == value.top() * source.factor.bottom() * amount.bottom()
 }
 
 // However far apart they are, two values with no mark between them are in the same prices.

@@ -173,16 +173,17 @@ spec fn lacks(figures: [Figure], at: Int) -> Bool {
 }
 
 // Both are amounts, with the same sign, and neither is zero.
-spec fn is_usable(newer: Point, older: Figure) -> Bool {
+pub spec fn is_usable(newer: Point, older: Figure) -> Bool {
   newer.figure is :amount(new_amount)
     and older is :amount(old_amount)
     and new_amount.top() * newer.link.factor.top() * old_amount.top() > 0
 }
 
-// The link's factor takes the older figure exactly to the newer point's value.
+// The overlap is usable, and the link's factor takes the older figure exactly to the newer value.
 spec fn joins(link: Link, newer: Point, older: Figure) -> Bool {
   newer.figure is :amount(new_amount)
     and older is :amount(old_amount)
+    and is_usable(newer, older)
     and link.factor.top() > 0
     and link.basis == newer.link.basis
     and link.factor.top() * old_amount.top() * (new_amount.bottom() * newer.link.factor.bottom())

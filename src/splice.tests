@@ -47,6 +47,7 @@ test "an overlap that's suppressed, zero or of the other sign is passed over" {
 
 test "with no usable overlap, a stretch keeps its own prices behind a break" {
   expect spliced(["_ _ 100", "1 2 _"]) == "1 2 | 100"
+  expect spliced(["_ 0 100", "1 0 _"]) == "1 | 0 100"
   expect spliced(["_ 0 100", "1 2 x"]) == "1 | 0 100"
   expect spliced(["_ _ x 100", "1 _ _ _"]) == "1 _ x | 100"
 }

@@ -67,3 +67,74 @@ proof fn factor_carries_on(rows: [Row], edition: Name, early: Int, late: Int) {
 
   if early < late { factor_carries_on(rows, edition, early, late - 1) }
 }
+
+// The row has the industries, releases and base year that go with the point, or the reason for
+// none.
+spec fn History.explains(self, row: Row, found: Point?, counterparts: [Counterpart]) -> Bool {
+  match found {
+    some(point) => row.source is some(source)
+      and point.edition < min(@editions.size, counterparts.size)
+      and counterparts[point.edition] == :found(source.industries)
+      and @editions[point.edition].are_sources(source.industries, row.period, source.releases)
+      and @editions.get(point.link.basis)?.base_year == source.base_year
+    none => row.reading is :absent(reason)
+      and if @covering(row.period) is some(rank) and counterparts.get(rank) is some(:lacking(why)) {
+        reason == why
+      } else {
+        reason is :not_published
+      }
+  }
+}
+
+proof fn row_keeps_source(
+  history: History,
+  row: Row,
+  found: Point?,
+  at: Int,
+  series: [Code],
+  counterparts: [Counterpart],
+  figures: [List<Figure>],
+) {
+  require history.shows(row, found), history.explains(row, found, counterparts)
+  require history.are_counterparts(counterparts, series),
+    history.are_published(figures, counterparts)
+  require row.period == history.span.first + at, splice.takes_newest(found, figures, at)
+  claim history.is_sourced(row, series)
+}
+
+proof fn row_keeps_link(
+  history: History,
+  rows: [Row],
+  points: [Point?],
+  figures: [List<Figure>],
+  at: Int,
+) {
+  require history.shows_all(rows, points),
+    0 <= at < rows.size,
+    figures.size == history.editions.size
+  require splice.takes_newest(points[at], figures, at)
+  require if points[at] is some(point) {
+    splice.is_linked(point.link, point.edition, figures[point.edition], points)
+      and splice.is_nearest(point.link, at, point.edition, figures[point.edition], points)
+  }
+
+  claim history.takes_newest(rows[at], figures, at) and history.is_linked(rows, figures, at)
+
+  prove every rank, edition in history.editions { history.rank(edition.name) == rank }
+
+  if points[at] is some(point) {
+    prove every other in 0..rows.size {
+      history.is_overlap(rows, figures, point.edition, other)
+        == (points[other] is some(newer)
+          and newer.edition < point.edition
+          and splice.is_usable(newer, figures[point.edition][other]))
+    }
+
+    if point.link.at is some(join)
+        and points[join] is some(newer)
+        and rows[at].source is some(source) {
+      prove history.is_overlap(rows, figures, point.edition, join)
+      prove meets(source, figure_at(figures, point.edition, join), rows[join])
+    }
+  }
+}
