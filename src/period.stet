@@ -28,12 +28,22 @@ fn number_of_width(digits: Str, width: Int) -> Int? {
 }
 
 pub fn Frequency.label(self, period: Period) -> Text {
+  claim result == @spelling(period)
+
   year = (period / @per_year).zero_pad(4)
   part = period % @per_year + 1
   match self {
     :annual => year
     :quarterly => "{year}-Q{part}"
     :monthly => "{year}-{part.zero_pad(2)}"
+  }
+}
+
+pub spec fn Frequency.spelling(self, period: Period) -> [u8] {
+  match self {
+    :annual => zero_padded(period, 4)
+    :quarterly => zero_padded(period / 4, 4) + "-Q" + decimal(period % 4 + 1)
+    :monthly => zero_padded(period / 12, 4) + "-" + zero_padded(period % 12 + 1, 2)
   }
 }
 
