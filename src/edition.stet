@@ -112,7 +112,11 @@ pub fn Editions.newest_first(take self) -> List<Edition> {
   editions
 }
 
-pub fn Edition.industries(self) -> List<Code> { @cells.keys().sorted() }
+pub fn Edition.industries(self) -> List<Code> {
+  claim every code: Code { result.has(code) == @has(code) }
+
+  @cells.keys().sorted()
+}
 
 // Returns the figure for these industries together.
 pub fn Edition.figure(self, group: [Code], period: Period) -> Figure {
@@ -183,6 +187,8 @@ spec fn cell_in(cells: Map<Code, Map<Period, Cell>>, code: Code, period: Period)
   (try cells.get(code)).get(period)
 }
 
+pub spec fn Edition.has(self, code: Code) -> Bool { @cells.has(code) }
+
 // What the edition's latest release to list this industry and period said of it.
 pub spec fn Edition.published(self, code: Code, period: Period) -> Figure {
   cell_in(@cells, code, period)?.figure else Figure.missing
@@ -190,6 +196,8 @@ pub spec fn Edition.published(self, code: Code, period: Period) -> Figure {
 
 // The id of that release.
 pub spec fn Edition.published_in(self, code: Code, period: Period) -> Name? {
+  claim if result is not none { @has(code) and @span.has(period) }
+
   @releases.get((try cell_in(@cells, code, period)).release)
 }
 

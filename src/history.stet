@@ -34,6 +34,7 @@ pub data Source {
 // The editions have the newest first, and the routes lead from its classification.
 pub type History { editions: List<Edition>, routes: Map<Name, Route>, pub readonly span: Span }
   claim @editions.all_distinct(edition => edition.name)
+  claim @editions.size > 0 and @routes.get(@editions[0].classification)?.steps.size == 0
 
 pub fn History.new(take editions: List<Edition>, concordances: [Concordance]) -> History {
   require not editions.is_empty()
@@ -41,6 +42,12 @@ pub fn History.new(take editions: List<Edition>, concordances: [Concordance]) ->
   claim every listed in result.editions {
     result.span.first <= listed.span.first and listed.span.last <= result.span.last
   }
+
+  claim identical(result.editions, old editions)
+  claim identical(
+    result.routes,
+    industries.routes_from((old editions)[0].classification, concordances),
+  )
 
   var span = editions[0].span
   for each_edition in editions { span = span.joined(each_edition.span) }
@@ -51,9 +58,20 @@ pub fn History.new(take editions: List<Edition>, concordances: [Concordance]) ->
 // There's a series for each industry of the newest edition, and one for each group of them that an
 // older edition has only as a whole.
 pub fn History.series(self) -> List<List<Code>> {
+  claim result.all_distinct(series => series)
+  claim every code: Code {
+    if @editions[0].has(code) { result.has([code]) }
+  }
+
   var groups = Set<List<Code>>()
-  for industry in @editions[0].industries() {
-    for older in @editions {
+  newest = @editions[0].industries()
+  for at, industry in newest {
+    invariant every done in newest[..at] { groups.has([done]) }
+
+    for rank, older in @editions {
+      invariant every done in newest[..at] { groups.has([done]) }
+      invariant rank == 0 or groups.has([industry])
+
       route = @routes.get(older.classification) else continue
       groups.add(route.smallest_group(industry) else continue)
     }

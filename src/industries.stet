@@ -168,8 +168,14 @@ pub fn Route.counterpart(self, group: [Code]) -> List<Code>? {
 
 // Returns, in order, the smallest group that has this industry and a counterpart, if there's one.
 pub fn Route.smallest_group(self, industry: Code) -> List<Code>? {
+  claim if result is some(members) { members.has(industry) and stays_whole(members, @steps) }
+  claim if @steps.is_empty() { result is some(members) and members == [industry] }
+
   var group = Set.of([industry])
   loop {
+    invariant group.has(industry)
+    invariant if @steps.is_empty() { group.size == 1 }
+
     var reached = copy group
     for step in @steps { reached = step.image(reached) }
     for step in reverse @steps { reached = step.preimage(reached) }
