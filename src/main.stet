@@ -35,6 +35,15 @@ fn stop(failure: Failure, message: Str) -> u8 {
 }
 
 fn main() -> u8 {
+  // The history is that of the chosen day, and nothing is written until all of it has arrived.
+  claim before source.Server.history(_, as_of, frequency) {
+    any cli.read<Options>(_, _, _, _, _) returned chosen {
+      as_of == chosen.as_of and frequency == chosen.frequency
+    }
+  }
+
+  claim before io.save_or_print(_, _) { source.Server.history returned _ }
+
   options = cli.read<Options>("longseries") catch e { return cli.report(e) }
   url = settings.parse_url(options.source.setting())
     else return stop(:bad_option, "--source must be an http or https URL")

@@ -27,6 +27,35 @@ pub fn at(url: Url) -> Server {
 pub fn Server.history(self, as_of: Date, frequency: Frequency) -> History {
   claim before Server.add_release(_, _, release) { release.published <= as_of }
   claim before Server.concordance(_, mapping) { mapping.published <= as_of }
+  claim before catalog.select(_, date, wanted) { date == as_of and wanted == frequency }
+
+  // Each selected file is read once, in order, and no history is made unless they all could be.
+  claim before Server.add_release(_, _, release) {
+    last Server.selection returned chosen
+      and chosen.releases.get(Server.add_release.calls.size) == release
+  }
+
+  claim before Server.concordance(_, mapping) {
+    last Server.selection returned chosen
+      and chosen.mappings.get(Server.concordance.calls.size) == mapping
+  }
+
+  claim before History.new(_, concordances) {
+    last Server.selection returned chosen
+      and Server.add_release.calls.size == chosen.releases.size
+      and Server.concordance.calls.size == chosen.mappings.size
+      and concordances.size == chosen.mappings.size
+  }
+
+  claim if succeeds {
+    web.Client.request never failed and Editions.add never failed and Concordance.parse never failed
+  }
+
+  claim if succeeds {
+    Server.add_release never failed and Server.concordance never failed
+  }
+
+  claim never uses network except [Server.selection, Server.add_release, Server.concordance]
 
   selection = @selection(as_of, frequency)
   if selection.releases.is_empty() { fail NoRelease {} }
