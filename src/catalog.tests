@@ -64,6 +64,17 @@ test "a faulty entry only matters once it's available" {
   expect selected("2021-01-01", releases) fails Invalid { .. }
 }
 
+test "nothing but its date is read of a later entry" {
+  members: Text = each(
+    `"id": "a", "id": "b"`,
+    `"id": "\ud800", "\ud800": 1`,
+    `"base_year": 1e999999`,
+    "\"notes\": {"[".repeat(500)}{"]".repeat(500)}",
+  )
+  later: Text = "\{{members}, \"published\": \"9999-12-31\"\}"
+  expect selected("9999-12-30", [later, release("a", "2020-01-01")], [later]) == "a"
+}
+
 test "a mapping from a classification to itself is refused" {
   expect selected("2021-01-01", [], [mapping("m", "2021-01-01", "new", "new")]) fails Invalid { .. }
 }

@@ -58,6 +58,36 @@ test "an edition can't change its base year or its classification" {
 test "columns are found by name" {
   expect refusal("value,note,period,industry\r\n1,,2000,A\r\n") == "accepted"
   expect refusal("industry,period\nA,2000\n").contains("value")
+  expect refusal("industry,period,value,value\nA,2000,1,2\n").contains("line 1")
+}
+
+type Tenths = Int where -999 <= it <= 999
+type Entry = amount(Tenths) | suppressed | empty
+data Layout { is_quoted: Bool, has_crlf: Bool, has_mark: Bool, has_last_ending: Bool }
+
+test "every line of a table is read, however it's laid out" (entries: List<Entry>, layout: Layout) {
+  codes = ["01", "1", "1.0", "a", "A", "NULL", "'=A", "#A", "é"]
+  values: List<Text> = entries.map(entry => match entry {
+    :amount(tenths) => "{if tenths < 0 { "-" } else { "" }}{tenths.abs() / 10}.{tenths.abs() % 10}"
+    :suppressed => "suppressed"
+    :empty => ""
+  })
+
+  quote = if layout.is_quoted { "\"" } else { "" }
+  ending = if layout.has_crlf { "\r\n" } else { "\n" }
+  var text = "{if layout.has_mark { "\u{feff}" } else { "" }}industry,period,value"
+  for at, value in values {
+    text.add("{ending}{quote}{codes[at % codes.size]}{quote},{1000 + at},{quote}{value}{quote}")
+  }
+
+  if layout.has_last_ending { text.add(ending) }
+
+  rows = read_table(text, :annual)
+  expect rows.size == values.size
+  for at, row in rows {
+    expect row.industry == codes[at % codes.size] and row.period == 1000 + at
+    expect row.figure == Figure.parse(values[at])
+  }
 }
 
 test "a faulty table is refused" {

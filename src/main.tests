@@ -170,6 +170,22 @@ test "a call is tried three times" {
   })
 }
 
+test "a redirect is followed below the source, and no further" {
+  (location, exit_code) = each(("/archive/moved.json", 0), ("/moved.json", 3))
+  with_tool(() => {
+    Peers.move_to_archive()
+    address = peer_address("source")
+    set_peer_behavior("source", Behavior {
+      path: "/archive/catalog.json",
+      response: :status(302),
+      headers: [("location", location)],
+    })
+
+    expect run_command("--source {address}/archive --as-of 2009-03-31").exit_code == exit_code
+    expect not Peers.fetched.has("moved.json")
+  })
+}
+
 test "an id can't lead out of its folder" {
   with_tool(() => {
     Peers.publish(:revision, "../../private", "2009-01-01")
@@ -187,6 +203,14 @@ test "a damaged file gives a result or a refusal" (file: u8, position: u16, byte
 }
 
 fn FileServer.stumble(edit self, calls: Size) { @failures_left = calls }
+
+// Puts the files in a folder, with a copy of the catalog both inside it and outside.
+fn FileServer.move_to_archive(edit self) {
+  catalog = @files["catalog.json"]
+  @files = Map.of(@files.entry_list(), entry => ("archive/{entry.key}", entry.value))
+  @files["archive/moved.json"] = catalog
+  @files["moved.json"] = catalog
+}
 
 // Changes one byte of a file, or cuts the file there.
 fn FileServer.damage(edit self, file: u8, position: u16, byte: u8?) {
