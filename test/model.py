@@ -61,6 +61,38 @@ def publish(rng, industries, releases, mapping_dates):
     files["/catalog.json"] = json.dumps(catalog)
 
 
+def add_wrong_mappings(rng, as_of, industries, mapping_dates):
+    """Adds mappings that mustn't count: some come too late, and some were replaced by the true one."""
+    catalog = json.loads(files["/catalog.json"])
+    for index, published in enumerate(mapping_dates):
+        wrong = {f"z{index}": f"2020-01-{int(as_of[-2:]) + 1:02}"}
+        if published <= as_of:
+            wrong |= {f"y{index}": "2019-12-31", f"a{index}": published}
+        for id, date in wrong.items():
+            a, b = rng.sample([index, index + 1], 2)
+            pairs = zip(industries[a], reversed(industries[b]))
+            files[f"/mappings/{id}.csv"] = "from,to\n" + "".join(f"{x},{y}\n" for x, y in pairs)
+            catalog["mappings"].append({"id": id, "published": date, "from": f"c{a}", "to": f"c{b}"})
+    rng.shuffle(catalog["mappings"])
+    rng.shuffle(catalog["releases"])
+    files["/catalog.json"] = json.dumps(catalog)
+
+
+def turn_back_to(as_of):
+    """Leaves the server with just what it had on the day."""
+    catalog = json.loads(files["/catalog.json"])
+    for kind, folder in [("releases", "tables"), ("mappings", "mappings")]:
+        for entry in [entry for entry in catalog[kind] if entry["published"] > as_of]:
+            catalog[kind].remove(entry)
+            del files[f"/{folder}/{entry['id']}.csv"]
+    files["/catalog.json"] = json.dumps(catalog)
+
+
+def assert_unchanged(seed, as_of, before):
+    after = run("--as-of", as_of)
+    assert (after.returncode, after.stdout, after.stderr) == (before.returncode, before.stdout, before.stderr), seed
+
+
 def shown(number):
     if not isinstance(number, Fraction):
         return ""
@@ -163,6 +195,11 @@ for seed in range(500):
     for got, wanted in itertools.zip_longest(list(csv.reader(result.stdout.splitlines()))[1:], expected):
         assert got == wanted, (seed, got, wanted)
         seen.update([got[3], got[4], "linked" * bool(got[10]), "summed" * ("&" in got[7])])
+
+    add_wrong_mappings(rng, as_of, archive[0], archive[2])
+    assert_unchanged(seed, as_of, result)
+    turn_back_to(as_of)
+    assert_unchanged(seed, as_of, result)
 
 # The archives have to reach every kind of row.
 for kind in ["ok", "suppressed", "not_published", "no_mapping", "no_counterpart", "break", "linked", "summed"]:
