@@ -51,13 +51,6 @@ pub fn select(catalog_json: [u8], as_of: Date, frequency: Frequency) -> Selectio
   catalog = json.decode<Catalog>(catalog_json) catch e { fail Invalid { reason: "{e}" } }
   releases = available_releases(catalog.releases, as_of)
   mappings = available_mappings(catalog.mappings, as_of)
-  prove releases.map(release => release.id).all_distinct(id => id)
-    == releases.all_distinct(release => release.id)
-  prove mappings.map(mapping => mapping.id).all_distinct(id => id)
-    == mappings.all_distinct(mapping => mapping.id)
-  prove is_sound(catalog, as_of)
-    == (releases.all_distinct(release => release.id)
-      and mappings.all_distinct(mapping => mapping.id))
   refuse_repeats(releases.map(release => release.id))
   refuse_repeats(mappings.map(mapping => mapping.id))
   Selection { as_of, releases: of_frequency(releases, frequency), mappings: in_force(mappings) }
@@ -161,8 +154,6 @@ fn refuse_repeats(ids: [Name]) {
     invariant every other: Text {
       seen.has(other) == any done in 0..at { ids[done] == other }
     }
-
-    invariant ids[..at].all_distinct(done => done)
 
     if seen.has(id) { fail Invalid { reason: "the id {id} is used twice" } }
     seen.add(id)

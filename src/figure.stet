@@ -31,6 +31,7 @@ pub fn total(parts: [Figure]) -> Figure {
 
   var sum = Ratio.whole(0)
   for at, part in parts {
+    // The two are the same number, though `plus` may keep a smaller denominator.
     invariant sum.equals(exact_sum(parts[..at]))
 
     :amount(amount) = part else return :missing

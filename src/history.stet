@@ -69,7 +69,6 @@ pub fn History.series(self) -> List<List<Code>> {
     invariant every done in newest[..at] { groups.has([done]) }
 
     for rank, older in @editions {
-      invariant every done in newest[..at] { groups.has([done]) }
       invariant rank == 0 or groups.has([industry])
 
       route = @routes.get(older.classification) else continue

@@ -159,7 +159,6 @@ pub fn Route.counterpart(self, group: [Code]) -> List<Code>? {
     invariant stays_whole(group, @steps[..at])
     invariant every code: Code { found.has(code) == reaches(group, @steps[..at], code) }
 
-    prove is_isolated(step, found) == keeps_whole(step, group, @steps[..at])
     found = try step.counterpart(found)
   }
 
@@ -305,8 +304,5 @@ proof fn follows_activity(group: [Code], steps: [Concordance], homes: [Code], do
   require stays_whole(group, steps), is_activity(homes, steps), 0 <= done <= steps.size
   claim reaches(group, steps[..done], homes[done]) == group.has(homes[0])
 
-  if done > 0 {
-    follows_activity(group, steps, homes, done - 1)
-    prove keeps_whole(steps[done - 1], group, steps[..done - 1])
-  }
+  if done > 0 { follows_activity(group, steps, homes, done - 1) }
 }

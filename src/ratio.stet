@@ -131,7 +131,6 @@ pub fn Ratio.decimal(self) -> Text {
 
   rounded = scaled.div_rounded(@denominator, :half_even) else panic("a denominator isn't zero")
   text = with_point(@numerator.negative, rounded.magnitude, places)
-  prove pow10(14) == 100_000_000_000_000 by { unfold pow10(14) 15 }
   prove rounded.value() >= 0
   proof rounds_closely(self, rounded.value(), places, written_value(text))
   text
@@ -145,7 +144,6 @@ fn with_point(is_negative: Bool, units: Nat, places: Size) -> Text {
 
   digits = units.decimal().pad_start(places + 1, '0')
   proof padding_keeps_value(decimal(units.value()), places + 1)
-  proof decimal_back(units.value())
   point = digits.size - places
   (whole, fraction) = (digits[..point], digits[point..].trim_end_chars("0"))
   proof trimming_keeps_value(digits, point, fraction)

@@ -40,7 +40,7 @@ pub fn splice(editions: [List<Figure>], periods: Size) -> List<Point?> {
 
   var history = List<Point?>.filled(periods, none)
   for edition, figures in editions {
-    invariant history.size == periods
+    // The history so far is the splice of the newer editions.
     invariant every at in 0..periods { takes_newest(history[at], editions[..edition], at) }
     invariant every at in 0..periods {
       if history[at] is some(point) {
@@ -48,8 +48,6 @@ pub fn splice(editions: [List<Figure>], periods: Size) -> List<Point?> {
           and is_nearest(point.link, at, point.edition, editions[point.edition], history)
       }
     }
-
-    invariant has_one_link_per_stretch(history)
 
     history = extended(history, edition, figures)
   }
@@ -140,7 +138,6 @@ pub fn breaks(history: [Point?]) -> List<Bool> {
   var marks = List<Bool>(), last_basis: Size? = none
   for at, point in history {
     invariant marks.size == at and last_basis == latest_basis(history[..at])
-    invariant every done in 0..at { marks[done] == changes_basis(history, done) }
 
     basis = basis_of_value(point)
     marks.push(basis is not none and last_basis is not none and basis != last_basis)

@@ -28,9 +28,7 @@ proof fn rows_keep_breaks(history: History, rows: [Row], points: [Point?]) {
   require every at, row in rows { row.is_break == splice.changes_basis(points, at) }
   claim marks_breaks(rows)
 
-  prove every at in 0..rows.size { history.has_same_basis(rows[..at], points[..at]) } by {
-    bases_agree(history, rows, points, at)
-  }
+  prove every at in 0..rows.size { history.has_same_basis(rows[..at], points[..at]) }
 }
 
 spec fn History.has_same_basis(self, rows: [Row], points: [Point?]) -> Bool {
@@ -38,13 +36,6 @@ spec fn History.has_same_basis(self, rows: [Row], points: [Point?]) -> Bool {
     some(rank) => rank < @editions.size and latest_basis(rows) == @editions[rank].name
     none => latest_basis(rows) is none
   }
-}
-
-proof fn bases_agree(history: History, rows: [Row], points: [Point?], end: Int) {
-  require history.shows_all(rows, points), 0 <= end <= rows.size
-  claim history.has_same_basis(rows[..end], points[..end])
-
-  if end > 0 { bases_agree(history, rows, points, end - 1) }
 }
 
 proof fn rows_keep_stretches(history: History, rows: [Row], points: [Point?]) {

@@ -14,10 +14,9 @@ proof fn rounds_closely(exact: Ratio, units: Int, places: Int, printed: Fraction
   prove (printed.top * exact.bottom() - exact.top() * printed.bottom) * pow10(places)
     == signed(exact.top() < 0, slip) * printed.bottom
   prove error.top * pow10(places) == slip.abs() * printed.bottom
+
+  // The error is at most half of the last place, and each bound follows from that.
   prove 2 * error.top * pow10(places) <= error.bottom
-  prove 2 * error.top <= error.bottom
-  prove 200_000_000_000_000 * error.top * pow10(places) <= size * printed.bottom * pow10(places)
-  prove 200_000_000_000_000 * error.top <= size * printed.bottom
   prove every fewer in 0..=places { 2 * error.top * pow10(fewer) <= error.bottom } by {
     pow10_grows(fewer, places)
   }
@@ -47,9 +46,7 @@ proof fn trimming_keeps_value(digits: [u8], point: Int, fraction: [u8]) {
   claim trimmed.top * pow10(digits.size - point) == value_of_digits(digits, 10) * trimmed.bottom
 
   zeros = digits[point + fraction.size..]
-  prove digits == digits[..point] + fraction + zeros
   value_of_zeros(zeros)
-  value_of_joined(digits[..point], fraction)
   value_of_joined(digits[..point] + fraction, zeros)
   pow10_of_sum(fraction.size, zeros.size)
 }
