@@ -12,6 +12,9 @@
   so that the growth across the join is one that was really published.
 - **May an older edition fill in a suppressed figure?** No, since that would publish an estimate of
   what the source chose to withhold.
+- **May a superseded figure link two other editions?** No. An overlap counts only against the figure
+  that the history took for that period. If that's suppressed, the overlap is unusable, even where an
+  edition in between has a number there.
 
 ## Rules that must always hold
 1. Nothing published after my chosen date affects my result.
@@ -32,6 +35,7 @@
 - A mapping works in both directions, and replaces an earlier one between the same classifications.
 - Mappings are chained by the shortest route. Of two as short, the one that starts with the later
   mapping is used. The same code in two classifications means nothing without a mapping.
+- A series has a counterpart through a chain only if it has one in each classification on the way.
 - A catalog entry with no readable date fails the run, whatever date was chosen.
 - These fail the run once they're available: a repeated id, an empty table or mapping, two figures
   for one industry and period in a table, an industry code with a space, and a release that changes

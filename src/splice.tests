@@ -56,6 +56,10 @@ test "the editions behind a break are still linked to each other" {
   expect spliced(["_ _ _ 100", "_ 4 5 _", "1 2 _ _"]) == "2 4 5 | 100"
 }
 
+test "a figure that a newer edition suppresses can't link an older one" {
+  expect spliced(["_ x 10", "_ 4 5", "1 2 _"]) == "1 x | 10"
+}
+
 test "an edition with only suppressed figures makes no break" {
   expect spliced(["_ _ 10", "_ x _", "1 2 5"]) == "2 x 10"
 }
