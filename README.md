@@ -53,25 +53,69 @@ Any static file server will do. example/ has one of each file.
 | mappings/ID.csv | The columns `from` and `to`, with a line for each two industries that share any activity |
 
 ## What's proved, and what's tested
-Proved, for every input:
-- No release or mapping dated after the chosen day is selected or fetched.
-- A series' rows list each period of the history once, in order, with a value or a reason.
-- The splice gives a period the newest figure that isn't missing. A row's value is exactly its
-  source figure times a positive factor, so only a zero becomes a zero, and a suppressed figure gets
-  no value.
-- Consecutive periods from one edition share a factor, which keeps their growth rates exactly. The
-  factor makes that edition meet a newer one at an overlap, unless there's no usable one.
-- The splice finds a break exactly where a value's basis differs from that of the last value.
-- A sum is suppressed exactly when a part is, and is a number exactly when all of its parts are.
-- When one mapping gives a group a counterpart, it links neither to any industry outside the other.
+The proofs cover every input, for a run that doesn't crash or run out of memory. They rely on the
+claims of Stet's own libraries, such as its big integers.
 
-Only tested:
-- That everything available is selected, and that later entries in the catalog change nothing else.
-- Reading the files, applying revisions, ranking editions, chaining mappings, choosing the groups,
-  the amounts of sums, which overlap is chosen, which reason is given, and copying sources and breaks
-  into the rows.
-- Writing the CSV, where numbers are rounded to 15 significant digits.
-- That a failing server or disk never leaves a partial result in `--out`.
+**The date** (src/catalog.stet, src/source.stet, src/main.stet). Proved:
+- The selection has just the releases of the chosen frequency that were published by the chosen day,
+  and for each two classifications, the latest mapping that was. Both are in order of date and id.
+- Two catalogs that differ only in entries with a later date give the same selection, or both fail.
+  A catalog is accepted exactly if all of its other entries can be read, and neither list repeats an
+  id among them.
+- Each selected release and mapping is asked for, in order, and no other is. No CSV is written if
+  fetching or reading one fails.
 
-test/model.py compares the whole output with an independent model's on 500 random archives.
-test/large.py splices 96 releases into 270,000 rows, which takes about 2 s and 100 MB.
+Only tested: decoding the JSON, that each id fetches its own file, noticing a file that was cut
+short, and that the whole output stays the same when later publications are added or removed.
+
+**The figures** (src/ratio.stet, src/figure.stet, src/edition.stet). Proved:
+- A value is accepted exactly if it's `suppressed`, empty, or a plain decimal of up to 5,000 digits.
+  It's read as just what it says.
+- A release gives its edition each figure that was read from its table, and changes no other.
+- A sum is suppressed if any part is. Otherwise it's missing if any part is, or else is exactly the
+  sum of its parts.
+- Editions are ranked by base year, and none is lost.
+
+Only tested: splitting a table or a mapping into lines and cells, reading a period, and the rank of
+two editions with one base year.
+
+**The industries** (src/industries.stet). Proved:
+- Each classification that the selected mappings lead to has a route, which is a shortest chain of
+  them.
+- A group has a counterpart exactly if each mapping on the route lists all of the industries that
+  the group has reached, and merges none of them with one outside it.
+- Through a chain of any length, an activity is in the counterpart exactly if it's in the group. The
+  counterpart has only industries that the group leads to, and none twice.
+
+Only tested: which of two equally short routes is used, and which groups get a series.
+
+**The rows** (src/splice.stet, src/history.stet). Proved:
+- Each industry of the newest edition has a series, and no series is repeated.
+- A series' rows list each period of the history once, in order, with a value or a reason. Where no
+  edition has a figure, the reason comes from the newest one that covers the period.
+- A row's source figure is what its edition published, in that period, for the series' counterpart,
+  and no newer edition has one. The row names just the industries and releases that it came from.
+- Its value is exactly that figure times a positive factor, so only a zero becomes a zero. A
+  suppressed figure gets no value.
+- Consecutive rows from one edition share a factor, which keeps their growth rates exactly.
+- The factor takes the edition's own figure for `linked_at` exactly to that period's value, and the
+  row takes that value's basis. It's the first usable overlap after the row, or else the last one
+  before it. If there's none, the factor is 1, and the edition is its own basis.
+- A row has a break mark exactly if it has a value, on another basis than the last value before it.
+  So any two values on different bases have a mark between them.
+
+Only tested: that the history runs no further than the tables do, and the order of the series, and
+of a row's industries and releases.
+
+**The output** (src/report.stet, src/ratio.stet). Proved:
+- Each row of each series goes to the CSV writer once, in order, with cells that give its period,
+  value or reason, break mark, source and factor.
+- A printed number is off by at most half of its 15th significant digit, and by at most a half. So it
+  keeps its sign, and only a zero prints as 0. Printed growth rates are only as exact as that.
+
+Only tested: the header, quoting, getting the writer's text to the output, the exit codes, and that a
+failing disk never leaves a partial result in `--out`.
+
+test/model.py compares the whole output with an independent model's on 500 random archives. It runs
+each again with replaced and later mappings added, and with all later publications removed.
+test/large.py splices 96 releases into 270,000 rows, which takes about 1 s and 100 MB.
