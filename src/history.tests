@@ -64,6 +64,23 @@ test "without a mapping, the same code in another classification isn't the same 
   expect readings(history, ["A"]) == "no_mapping 3"
 }
 
+test "a period that an older edition published isn't called unpublished" {
+  // The newer edition carries only B back to 2000.
+  tables: List<(Int, Str, Str)> = [
+    (2000, "old", "a,2000,4 a,2001,5 a,2002,6"),
+    (2010, "new", "A,2002,3 B,2000,1"),
+  ]
+  expect readings(history_of(tables), ["A"]) == "no_mapping no_mapping 3"
+  expect readings(history_of(tables, [("a", "A"), ("a", "C")]), ["A"])
+    == "no_counterpart no_counterpart 3"
+}
+
+test "a mapping isn't blamed for a period that no edition has a figure for" {
+  history =
+    history_of([(2000, "old", "a,2000,4 a,2002, a,2003,suppressed"), (2010, "new", "A,2004,3")])
+  expect readings(history, ["A"]) == "no_mapping not_published not_published no_mapping 3"
+}
+
 test "periods between editions, and those before an industry begins, are still listed" {
   history = history_of([(2000, "new", "A,2000,4"), (2010, "new", "A,2002,3 B,2003,0")])
   expect readings(history, ["A"]) == "4 not_published |3 not_published"
