@@ -194,7 +194,12 @@ pub spec fn Edition.published(self, code: Code, period: Period) -> Figure {
   cell_in(@cells, code, period)?.figure else Figure.missing
 }
 
-// The id of that release.
+// It has a figure in the period for some industry, even a suppressed one.
+pub spec fn Edition.covers(self, period: Period) -> Bool {
+  any code: Code { @published(code, period) is not :missing }
+}
+
+// The id of the release that `published` comes from.
 pub spec fn Edition.published_in(self, code: Code, period: Period) -> Name? {
   claim if result is not none { @has(code) and @span.has(period) }
 

@@ -86,6 +86,7 @@ pub fn History.rows(self, series: [Code]) -> List<Row> {
   claim marks_breaks(result)
   claim has_one_factor_per_stretch(result)
   claim every row in result { @is_sourced(row, series) }
+  claim every row in result { @has_true_reason(row, series) }
   claim @is_spliced(result, @figures(@counterparts(series)))
 
   counterparts = @counterparts(series)
@@ -250,6 +251,21 @@ pub spec fn History.is_sourced(self, row: Row, series: [Code]) -> Bool {
     none => row.reading is :absent(reason) and match @covering(row.period) {
       some(rank) => reason == (@obstacle(series, @editions[rank]) else Absence.not_published)
       none => reason is :not_published
+    }
+  }
+}
+
+// A period isn't called unpublished while it has figures that are out of the series' reach, and a
+// mapping isn't blamed unless it has.
+pub spec fn History.has_true_reason(self, row: Row, series: [Code]) -> Bool {
+  :absent(reason) = row.reading else return true
+  match reason {
+    :suppressed => row.source?.figure is some(:suppressed)
+    :not_published => every edition in @editions {
+      if edition.covers(row.period) { @obstacle(series, edition) is none }
+    }
+    :no_mapping | :no_counterpart => any edition in @editions {
+      edition.covers(row.period) and @obstacle(series, edition) == reason
     }
   }
 }
