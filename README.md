@@ -24,7 +24,7 @@ It prints CSV, which begins:
 |-|-|
 | series | An industry of the newest edition, or a group of them, such as `power & water`, that an older edition has only as a whole. Groups repeat their members, so don't add up all the series |
 | value | `source_value` times `factor` |
-| status | `ok`, or why there's no value: `suppressed`, `not_published`, `no_mapping` (none available leads to the edition that covers the period) or `no_counterpart` (the mapping can't isolate this series there) |
+| status | `ok`, or why there's no value: `suppressed`, `not_published`, `no_mapping` (an edition has figures for the period, but no available mapping leads to it) or `no_counterpart` (the mapping can't isolate this series there) |
 | break | `break` if this value can't be compared with the last one before it |
 | edition, release, industries, source_value | Where the figure came from, and what it was there |
 | factor, linked_at | The linking factor, and the period of the overlap that gave it |
@@ -92,7 +92,8 @@ Only tested: which of two equally short routes is used, and which groups get a s
 **The rows** (src/splice.stet, src/history.stet). Proved:
 - Each industry of the newest edition has a series, and no series is repeated.
 - A series' rows list each period of the history once, in order, with a value or a reason. Where no
-  edition has a figure, the reason comes from the newest one that covers the period.
+  edition gives it a figure, the reason is `not_published` exactly if the series has a counterpart in
+  every edition with figures for that period. Otherwise it comes from the newest where it has none.
 - A row's source figure is what its edition published, in that period, for the series' counterpart,
   and no newer edition has one. The row names just the industries and releases that it came from.
 - Its value is exactly that figure times a positive factor, so only a zero becomes a zero. A

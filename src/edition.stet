@@ -118,6 +118,34 @@ pub fn Edition.industries(self) -> List<Code> {
   @cells.keys().sorted()
 }
 
+pub fn Edition.covered_periods(self) -> Set<Period> {
+  claim every period: Period { result.has(period) == @covers(period) }
+
+  var periods = Set<Period>()
+  for code, by_period in @cells {
+    invariant every period in periods { @covers(period) }
+    invariant every done: Code {
+      every period: Period {
+        _rest.has(done) or @published(done, period) is :missing or periods.has(period)
+      }
+    }
+
+    spec before = periods
+    for period, cell in by_period {
+      invariant every known in periods { @covers(known) }
+      invariant periods.has_all(before)
+      invariant every done: Period {
+        _rest.has(done) or @published(code, done) is :missing or periods.has(done)
+      }
+
+      prove @published(code, period) == cell.figure
+      if cell.figure is not :missing { periods.add(period) }
+    }
+  }
+
+  periods
+}
+
 // Returns the figure for these industries together.
 pub fn Edition.figure(self, group: [Code], period: Period) -> Figure {
   require not group.is_empty()

@@ -12,7 +12,7 @@ import ./splice { Point }
 pub type Absence =
   | suppressed
   | not_published
-  | no_mapping      // No mapping leads to the edition that covers the period.
+  | no_mapping      // No mapping leads to an edition that has figures for the period.
   | no_counterpart  // One does, but no industries there cover just this series' activities.
 
 pub type Reading = value(Ratio) | absent(Absence)
@@ -32,9 +32,17 @@ pub data Source {
 }
 
 // The editions have the newest first, and the routes lead from its classification.
-pub type History { editions: List<Edition>, routes: Map<Name, Route>, pub readonly span: Span }
+pub type History {
+  editions: List<Edition>,
+  covered: List<Set<Period>>,  // The periods in which each edition has any figure.
+  routes: Map<Name, Route>,
+  pub readonly span: Span,
+}
   claim @editions.all_distinct(edition => edition.name)
   claim @editions.size > 0 and @routes.get(@editions[0].classification)?.steps.size == 0
+  claim @covered.size == @editions.size and every rank, edition in @editions {
+    every period: Period { @covered[rank].has(period) == edition.covers(period) }
+  }
 
 pub fn History.new(take editions: List<Edition>, concordances: [Concordance]) -> History {
   require not editions.is_empty()
@@ -52,7 +60,8 @@ pub fn History.new(take editions: List<Edition>, concordances: [Concordance]) ->
   var span = editions[0].span
   for each_edition in editions { span = span.joined(each_edition.span) }
   routes = industries.routes_from(editions[0].classification, concordances)
-  History { editions, routes, span }
+  covered = editions.map(edition => edition.covered_periods())
+  History { editions, covered, routes, span }
 }
 
 // There's a series for each industry of the newest edition, and one for each group of them that an
@@ -98,7 +107,9 @@ pub fn History.rows(self, series: [Code]) -> List<Row> {
     List.filled_by(points.size, at => @row(@span.first + at, points[at], breaks[at], counterparts))
   proof rows_keep_breaks(self, rows, points)
   proof rows_keep_stretches(self, rows, points)
-  prove every at in 0..rows.size { @is_sourced(rows[at], series) } by {
+  prove every at in 0..rows.size {
+    @is_sourced(rows[at], series) and @has_true_reason(rows[at], series)
+  } by {
     row_keeps_source(self, rows[at], points[at], at, series, counterparts, figures)
   }
 
@@ -187,13 +198,16 @@ fn History.source(self, period: Period, point: Point, counterpart: Counterpart) 
   }
 }
 
-// Where no edition has a figure, the newest one that covers the period gives the reason.
+// Where no edition gives a figure, the reason comes from the newest whose figures are out of reach.
 fn History.absence(self, period: Period, counterparts: [Counterpart]) -> Absence {
-  rank = @editions.find_where(edition => edition.span.has(period)) else return :not_published
-  match counterparts[rank] {
-    :found(_) => :not_published
-    :lacking(reason) => reason
+  require counterparts.size == @editions.size
+  claim @is_first_lack(result, period, counterparts)
+
+  for rank, counterpart in counterparts {
+    if counterpart is :lacking(reason) and @covered[rank].has(period) { return reason }
   }
+
+  :not_published
 }
 
 // ## Terms for the claims
@@ -238,7 +252,7 @@ pub spec fn has_one_factor_per_stretch(rows: [Row]) -> Bool {
 }
 
 // The row's figure is what the edition and releases that it names published, in its period, for the
-// series' counterpart. Or it has no source, and the newest edition to cover the period says why.
+// series' counterpart. Or it has no source, and the newest edition that's out of reach says why.
 pub spec fn History.is_sourced(self, row: Row, series: [Code]) -> Bool {
   match row.source {
     some(source) => (any edition in @editions {
@@ -248,8 +262,8 @@ pub spec fn History.is_sourced(self, row: Row, series: [Code]) -> Bool {
       and any basis in @editions {
         basis.name == source.basis and basis.base_year == source.base_year
       }
-    none => row.reading is :absent(reason) and match @covering(row.period) {
-      some(rank) => reason == (@obstacle(series, @editions[rank]) else Absence.not_published)
+    none => row.reading is :absent(reason) and match @first_out_of_reach(series, row.period) {
+      some(rank) => @obstacle(series, @editions[rank]) == reason
       none => reason is :not_published
     }
   }
@@ -276,8 +290,8 @@ spec fn cites(source: Source, edition: Edition, period: Period) -> Bool {
     and edition.are_sources(source.industries, period, source.releases)
 }
 
-spec fn History.covering(self, period: Period) -> Int? {
-  @editions.find_where(edition => edition.span.first <= period <= edition.span.last)
+spec fn History.first_out_of_reach(self, series: [Code], period: Period) -> Int? {
+  @editions.find_where(edition => edition.covers(period) and @obstacle(series, edition) is not none)
 }
 
 // Why the series can't be found in the edition, if it can't.

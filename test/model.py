@@ -114,6 +114,10 @@ def years_of(editions):
     return range(min(years), max(years) + 1)
 
 
+def has_figures(edition, year):
+    return any(value != "" for (_, listed), (value, _) in edition["cells"].items() if listed == year)
+
+
 def figure(edition, codes, year):
     values = [edition["cells"].get((code, year), [""])[0] for code in codes]
     return "suppressed" if "suppressed" in values else None if "" in values else sum(map(Fraction, values))
@@ -143,8 +147,8 @@ def series_rows(series, editions, counterparts):
     for year in years_of(editions):
         start = [" & ".join(series), str(year)]
         if year not in placed:
-            reason = next((c for e, c in zip(editions, counterparts) if year in years_of([e])), None)
-            yield start + ["", reason if isinstance(reason, str) else "not_published"] + [""] * 9
+            obstacles = (c for e, c in zip(editions, counterparts) if isinstance(c, str) and has_figures(e, year))
+            yield start + ["", next(obstacles, "not_published")] + [""] * 9
             continue
         point = placed[year]
         has_value, cells = point["value"] is not None, point["edition"]["cells"]

@@ -68,13 +68,28 @@ spec fn History.explains(self, row: Row, found: Point?, counterparts: [Counterpa
       and counterparts[point.edition] == :found(source.industries)
       and @editions[point.edition].are_sources(source.industries, row.period, source.releases)
       and @editions.get(point.link.basis)?.base_year == source.base_year
-    none => row.reading is :absent(reason)
-      and if @covering(row.period) is some(rank) and counterparts.get(rank) is some(:lacking(why)) {
-        reason == why
-      } else {
-        reason is :not_published
-      }
+    none => row.reading is :absent(reason) and @is_first_lack(reason, row.period, counterparts)
   }
+}
+
+spec fn History.is_first_lack(
+  self,
+  reason: Absence,
+  period: Period,
+  counterparts: [Counterpart],
+) -> Bool {
+  (any rank in 0..@editions.size {
+    @lack(rank, period, counterparts) == reason
+      and every newer in 0..rank { @lack(newer, period, counterparts) is none }
+  })
+    or (reason is :not_published
+      and every rank in 0..@editions.size { @lack(rank, period, counterparts) is none })
+}
+
+// Why the edition has no counterpart, if it covers the period and has none.
+spec fn History.lack(self, rank: Int, period: Period, counterparts: [Counterpart]) -> Absence? {
+  :lacking(reason) = try counterparts.get(rank) else return none
+  if (try @editions.get(rank)).covers(period) { reason } else { none }
 }
 
 proof fn row_keeps_source(
@@ -90,7 +105,7 @@ proof fn row_keeps_source(
   require history.are_counterparts(counterparts, series),
     history.are_published(figures, counterparts)
   require row.period == history.span.first + at, splice.takes_newest(found, figures, at)
-  claim history.is_sourced(row, series)
+  claim history.is_sourced(row, series) and history.has_true_reason(row, series)
 }
 
 proof fn row_keeps_link(
