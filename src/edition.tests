@@ -35,6 +35,12 @@ test "a later release revises, suppresses or withdraws just what it lists" {
   expect edition.sources(["A"], 2000).join(" ") == "r1"
 }
 
+test "a code with a space that can't be seen is refused, and isn't taken for another industry" {
+  unseen = each("\u{a0}", "\u{3000}", "\u{200b}", "\u{feff}", "\u{200e}", "\u{7f}", "\t")
+  revision: Text = "A{unseen},2000,suppressed"
+  expect editions_of([(release("r1"), "A,2000,1"), (release("r2"), revision)]) fails Invalid { .. }
+}
+
 test "an industry that a table lacks is missing, and not zero" {
   edition = editions_of([(release("r"), "A,2000,1")])[0]
   expect edition.figure(["A", "B"], 2000) is :missing
