@@ -38,8 +38,9 @@
 - A series has a counterpart through a chain only if it has one in each classification on the way.
 - A catalog entry with no readable date fails the run, whatever date was chosen.
 - These fail the run once they're available: a repeated id, an empty table or mapping, two figures
-  for one industry and period in a table, an industry code with a space, and a release that changes
-  its edition's base year or classification. That goes for a mapping that no edition needs, too.
+  for one industry and period in a table, an industry code with any kind of space or invisible
+  character, and a release that changes its edition's base year or classification. That goes for a
+  mapping that no edition needs, too.
 - A file has to come with a length or in chunks, within 2 minutes, and be at most 1 GiB. A figure may
   have 5,000 digits. A call is tried three times, and redirects are followed only below `--source`.
 - The whole part of a number is never rounded, even if it has more than 15 digits.

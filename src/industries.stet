@@ -1,11 +1,19 @@
 // Industries, and how a group of them is found in another classification.
 import csv
+import unicode
 import ./catalog { Invalid, Mapping, Name }
 
-// With no spaces in a code, the name of a group can't be mistaken for one.
-pub type Code = Text where is_code(it), "must be a code with no spaces"
+// With no spaces in a code, the name of a group can't be mistaken for one. A character that can't
+// be seen would make a second industry that looks like the first, and take a revision away from it.
+pub type Code = Text where is_code(it), "must be a code with no spaces or invisible characters"
 
-fn is_code(text: Str) -> Bool { not text.is_empty() and text.bytes.all(byte => byte > ' ') }
+fn is_code(text: Str) -> Bool {
+  not text.is_empty() and text.chars.all(char => is_visible(char))
+}
+
+fn is_visible(char: Char) -> Bool {
+  char != ' ' and unicode.is_printable(char) and not unicode.is_default_ignorable(char)
+}
 
 // Says that some or all of the industry `from` is in the industry `to`.
 pub data Pair is csv.Csv { from: Code, to: Code }
