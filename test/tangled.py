@@ -1,6 +1,7 @@
 #!/usr/bin/env python3
 # However the mappings tangle the industries, a run takes about as long as with one-to-one mappings.
 import json
+import random
 import resource
 
 from file_server import files, run
@@ -33,7 +34,17 @@ def cpu_seconds(mappings):
 
 one_to_one = [(industry, industry) for industry in range(INDUSTRIES)]
 chain = one_to_one + [(industry, industry + 1) for industry in range(INDUSTRIES - 1)]
-shapes = {"each trades with the next": [chain] + [one_to_one] * (EDITIONS - 2)}
+shapes = {
+    "each trades with the next": [chain] + [one_to_one] * (EDITIONS - 2),
+    "one is split into all": [[(0, industry) for industry in range(INDUSTRIES)]] + [one_to_one] * (EDITIONS - 2),
+    "the tangle has no counterpart": [one_to_one[1:]] * (EDITIONS - 2) + [chain],
+}
+rng = random.Random(0)
+for reach in [2, 10, INDUSTRIES]:
+    for share in [0.1, 0.3, 0.9]:
+        shapes[f"{share:.0%} trade within {reach}"] = [
+            one_to_one + [(a, a + rng.randint(-reach, reach)) for a in range(INDUSTRIES) if rng.random() < share]
+            for _ in range(EDITIONS - 1)]
 
 plain = cpu_seconds([one_to_one] * (EDITIONS - 1))
 slowdowns = {name: round(cpu_seconds(mappings) / plain, 1) for name, mappings in shapes.items()}
