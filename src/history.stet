@@ -77,12 +77,14 @@ pub fn History.series(self) -> List<List<Code>> {
   for at, industry in newest {
     invariant every done in newest[..at] { groups.has([done]) }
 
-    for rank, older in @editions {
-      invariant rank == 0 or groups.has([industry])
+    groups.add([industry])
+  }
 
-      route = @routes.get(older.classification) else continue
-      groups.add(route.smallest_group(industry) else continue)
-    }
+  for older in @editions[1..] {
+    invariant every industry in newest { groups.has([industry]) }
+
+    route = @routes.get(older.classification) else continue
+    groups.extend(route.smallest_groups(newest))
   }
 
   groups.keys().sorted()

@@ -173,25 +173,38 @@ pub fn Route.counterpart(self, group: [Code]) -> List<Code>? {
   found.keys().sorted()
 }
 
-// Returns, in order, the smallest group that has this industry and a counterpart, if there's one.
-pub fn Route.smallest_group(self, industry: Code) -> List<Code>? {
-  claim if result is some(members) { members.has(industry) and stays_whole(members, @steps) }
-  claim if @steps.is_empty() { result is some(members) and members == [industry] }
+// Returns the smallest groups that have one of these industries and a counterpart, each in order.
+pub fn Route.smallest_groups(self, codes: [Code]) -> List<List<Code>> {
+  claim every members in result {
+    stays_whole(members, @steps) and any code in codes { members.has(code) }
+  }
+
+  // Each member of a tangle leads to all of it, so it's only worked out once.
+  var groups = List<List<Code>>(), seen = Set<Code>()
+  for code in codes {
+    if seen.has(code) { continue }
+    members = @tangle(code).keys().sorted()
+    seen.extend(members)
+    if @counterpart(members) is not none { groups.push(members) }
+  }
+
+  groups
+}
+
+// Returns this industry and all that the route merges with it, directly or through others.
+fn Route.tangle(self, industry: Code) -> Set<Code> {
+  claim result.has(industry)
 
   var group = Set.of([industry])
   loop {
     invariant group.has(industry)
-    invariant if @steps.is_empty() { group.size == 1 }
 
     var reached = copy group
     for step in @steps { reached = step.image(reached) }
     for step in reverse @steps { reached = step.preimage(reached) }
-    if group.has_all(reached) { break }
+    if group.has_all(reached) { return group }
     group.add_all(reached)
   }
-
-  members = group.keys().sorted()
-  if @counterpart(members) is none { none } else { members }
 }
 
 // ## Terms for the claims

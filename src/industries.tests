@@ -13,25 +13,26 @@ fn listed(group: List<Code>?) -> Text { group.map(codes => codes.join(" ")) else
 test "industries that were merged are added up" {
   route = route_to_old([concordance("old", "new", "b,A a,A c,C")])
   expect listed(route.counterpart(["A"])) == "a b"
-  expect listed(route.smallest_group("A")) == "A"
+  expect route.smallest_groups(["A"]) == [["A"]]
 }
 
 test "industries that were split only have a counterpart together" {
   route = route_to_old([concordance("old", "new", "a,A a,B c,C")])
   expect listed(route.counterpart(["A"])) == "none"
-  expect listed(route.smallest_group("B")) == "A B"
+  expect route.smallest_groups(["B"]) == [["A", "B"]]
   expect listed(route.counterpart(["A", "B"])) == "a"
 }
 
 test "industries that traded activities are grouped as far as the trades go" {
   route = route_to_old([concordance("new", "old", "A,a B,a B,b C,b C,c D,d")])
-  expect listed(route.smallest_group("A")) == "A B C"
+  expect route.smallest_groups(["A"]) == [["A", "B", "C"]]
+  expect route.smallest_groups(["C", "D", "B", "A"]) == [["A", "B", "C"], ["D"]]
   expect listed(route.counterpart(["A", "B", "C"])) == "a b c"
 }
 
 test "an industry that the mapping leaves out has no counterpart, alone or in a group" {
   route = route_to_old([concordance("old", "new", "a,A")])
-  expect listed(route.smallest_group("Z")) == "none"
+  expect route.smallest_groups(["Z"]).is_empty()
   expect listed(route.counterpart(["A", "Z"])) == "none"
 }
 
@@ -40,9 +41,9 @@ test "mappings are chained" {
     concordance("old", "middle", "1,a 1,b 2,b 3,c"),
     concordance("new", "middle", "A,a B,b C,c C,d"),
   ])
-  expect listed(route.smallest_group("A")) == "A B"
+  expect route.smallest_groups(["A"]) == [["A", "B"]]
   expect listed(route.counterpart(["A", "B"])) == "1 2"
-  expect listed(route.smallest_group("C")) == "none"
+  expect route.smallest_groups(["C"]).is_empty()
 }
 
 test "a merger at any step of a long chain leaves only the whole group a counterpart" {
