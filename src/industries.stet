@@ -22,6 +22,10 @@ pub data Pair is csv.Csv { from: Code, to: Code }
 pub data Concordance { from: Name, to: Name, pairs: List<Pair> }
 
 pub fn Concordance.parse(mapping: Mapping, pairs_csv: Str) -> Concordance {
+  claim if succeeds { result.from == mapping.from and result.to == mapping.to }
+  claim if succeeds and csv.decode<Pair>(pairs_csv, ',') returns listed { result.pairs == listed }
+  claim succeeds == (csv.decode<Pair>(pairs_csv, ',') returns listed and listed.size > 0)
+
   pairs = csv.decode<Pair>(pairs_csv, ',') catch e { fail Invalid { reason: "{e}" } }
   if pairs.is_empty() { fail Invalid { reason: "the mapping has no industries" } }
   Concordance { from: mapping.from, to: mapping.to, pairs }

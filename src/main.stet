@@ -44,6 +44,12 @@ fn main() -> u8 {
 
   claim before io.save_or_print(_, _) { source.Server.history returned _ }
 
+  claim before report.write(written, labels, _) {
+    last source.Server.history(_, _, frequency) returned fetched
+      and identical(written, fetched)
+      and labels == frequency
+  }
+
   options = cli.read<Options>("longseries") catch e { return cli.report(e) }
   url = settings.parse_url(options.source.setting())
     else return stop(:bad_option, "--source must be an http or https URL")

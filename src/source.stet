@@ -71,14 +71,22 @@ pub fn Server.history(self, as_of: Date, frequency: Frequency) -> History {
 }
 
 fn Server.selection(self, as_of: Date, frequency: Frequency) -> Selection {
+  claim if succeeds { last catalog.select returned chosen and result == chosen }
+
   @read("/catalog.json", "the catalog", text => catalog.select(text, as_of, frequency))
 }
 
 fn Server.add_release(self, edit editions: Editions, release: Release) {
+  claim before Editions.add(_, added, _) { added == release }
+  claim if succeeds { Editions.add returned _ }
+
   @read("/tables/{release.id}.csv", "release {release.id}", text => editions.add(release, text))
 }
 
 fn Server.concordance(self, mapping: Mapping) -> Concordance {
+  claim before Concordance.parse(parsed, _) { parsed == mapping }
+  claim if succeeds { last Concordance.parse returned found and result == found }
+
   @read(
     "/mappings/{mapping.id}.csv",
     "mapping {mapping.id}",
@@ -87,6 +95,11 @@ fn Server.concordance(self, mapping: Mapping) -> Concordance {
 }
 
 fn Server.read<T: Owned>(self, path: Url, file: Str, parse: fn(Str) -> T fails Invalid) -> T {
+  // Only a whole file is used.
+  claim if succeeds {
+    last web.Client.request returned reply and reply.status == 200 and not reply.maybe_truncated
+  }
+
   call = web.Request { max_body: max_file_bytes, decompress: true, max_redirects: 5 }
   response = @api.request(path, call) catch e {
     fail BadFile { file, reason: e.operator_message() }
