@@ -35,6 +35,12 @@ pub fn Editions.add(edit self, release: Release, table_csv: Str) {
       and is_revision(revised, (old @by_name).get(release.edition), release.id, rows)
   }
 
+  claim succeeds
+    == (read_table(table_csv, release.frequency) returns rows
+      and rows.size > 0
+      and rows.all_distinct(row => (row.industry, row.period))
+      and continues((old @by_name).get(release.edition), release))
+
   claim every other: Name {
     other == release.edition or identical(@by_name.get(other), (old @by_name).get(other))
   }
@@ -101,9 +107,7 @@ fn Edition.revise(edit self, release: Release, take rows: List<Row>) {
 pub fn Editions.newest_first(take self) -> List<Edition> {
   claim is_permutation(result, (old @by_name).values())
   claim result.all_distinct(edition => edition.name)
-  claim every rank, older in result {
-    every newer in result[..rank] { newer.base_year >= older.base_year }
-  }
+  claim is_newest_first(result)
 
   var editions = List<Edition>()
   for _, edition in take @by_name { editions.push(edition) }
@@ -183,6 +187,13 @@ data Line is csv.Csv { industry: Code, period: Text, value: Text }
 data Row { industry: Code, period: Period, figure: Figure }
 
 fn read_table(text: Str, frequency: Frequency) -> List<Row> {
+  // It reads to the end, and each row that's read is kept as it is.
+  claim if succeeds {
+    result.size == Line.row.calls.size
+      and last csv.Reader.next returned false
+      and every Line.row(_, _, _) returned row { result.has(row) }
+  }
+
   var rows = List<Row>()
   var reader = csv.named_reader(text, ',') catch e { fail Invalid { reason: "{e}" } }
   while reader.next() catch e { fail Invalid { reason: "{e}" } } {
@@ -200,6 +211,9 @@ fn Line.row(take self, frequency: Frequency, number: Int) -> Row {
       and figure.is_written_as(result.figure, old @value)
   }
 
+  claim succeeds
+    == (frequency.parse(old @period) is not none and Figure.parse(old @value) is not none)
+
   period = frequency.parse(@period)
     else fail Invalid { reason: "line {number}: expected a period like {frequency.example}" }
   value = Figure.parse(@value) else fail Invalid {
@@ -210,6 +224,12 @@ fn Line.row(take self, frequency: Frequency, number: Int) -> Row {
 }
 
 // ## Terms for the claims
+
+pub spec fn is_newest_first(editions: [Edition]) -> Bool {
+  every rank, older in editions {
+    every newer in editions[..rank] { newer.base_year >= older.base_year }
+  }
+}
 
 spec fn cell_in(cells: Map<Code, Map<Period, Cell>>, code: Code, period: Period) -> Cell? {
   (try cells.get(code)).get(period)
@@ -242,6 +262,11 @@ pub spec fn Edition.are_sources(self, group: [Code], period: Period, ids: [Name]
   every id: Name {
     ids.has(id) == any code in group { @published_in(code, period) == id }
   }
+}
+
+spec fn continues(before: Edition?, release: Release) -> Bool {
+  edition = before else return true
+  edition.base_year == release.base_year and edition.classification == release.classification
 }
 
 spec fn lists(rows: [Row], code: Code, period: Period) -> Bool {

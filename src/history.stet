@@ -2,7 +2,7 @@
 part proofs/history
 
 import ./catalog { Name }
-import ./edition { Edition }
+import ./edition { Edition, is_newest_first }
 import ./figure { Figure }
 import ./industries { Code, Concordance, Route }
 import ./period { Period, Span }
@@ -39,6 +39,7 @@ pub type History {
   pub readonly span: Span,
 }
   claim @editions.all_distinct(edition => edition.name)
+  claim is_newest_first(@editions)
   claim @editions.size > 0 and @routes.get(@editions[0].classification)?.steps.size == 0
   claim @covered.size == @editions.size and every rank, edition in @editions {
     every period: Period { @covered[rank].has(period) == edition.covers(period) }
@@ -46,7 +47,7 @@ pub type History {
 
 pub fn History.new(take editions: List<Edition>, concordances: [Concordance]) -> History {
   require not editions.is_empty()
-  proved require editions.all_distinct(edition => edition.name)
+  proved require editions.all_distinct(edition => edition.name), is_newest_first(editions)
   claim every listed in result.editions {
     result.span.first <= listed.span.first and listed.span.last <= result.span.last
   }
