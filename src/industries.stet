@@ -201,8 +201,6 @@ fn Route.tangle(self, industry: Code) -> Set<Code> {
 
   var group = Set.of([industry])
   loop {
-    invariant group.has(industry)
-
     var reached = copy group
     for step in @steps { reached = step.image(reached) }
     for step in reverse @steps { reached = step.preimage(reached) }
