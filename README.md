@@ -31,7 +31,8 @@ It prints CSV, which begins:
 | basis, base_year | The edition whose prices the value is in, and its base year |
 
 The exit code is 1 if no release was available, 2 for a wrong option, 3 if a file couldn't be fetched
-or used, and 4 if the output couldn't be written. Nothing is written until every file has arrived.
+or used, 4 if the output couldn't be written, and 141 if its pipe was closed. Nothing is written until
+every file has arrived.
 
 ## How it splices
 - An edition is built from its releases, each of which revises just the figures that it lists.
@@ -40,8 +41,9 @@ or used, and 4 if the output couldn't be written. Nothing is written until every
 - Industries are added up where the mappings show the same activities on both sides. They're never
   split, and a sum with a suppressed part is suppressed.
 - An older stretch is rescaled to meet the history at the first usable overlap after it, or else the
-  last one before it. An overlap is usable if both figures are nonzero numbers of the same sign.
-  With none, the stretch keeps its own prices, and a break is marked.
+  last one before it. An overlap is usable if the stretch's edition and the history of the newer ones
+  both have nonzero numbers there, of the same sign. With none, the stretch keeps its own prices, and
+  a break is marked.
 
 ## What the server provides
 Any static file server will do. example/ has one of each file.
@@ -60,24 +62,28 @@ claims of Stet's own libraries, such as its big integers.
 - The selection has just the releases of the chosen frequency that were published by the chosen day,
   and for each two classifications, the latest mapping that was. Both are in order of date and id.
 - Two catalogs that differ only in entries with a later date give the same selection, or both fail.
-  A catalog is accepted exactly if all of its other entries can be read, and neither list repeats an
-  id among them.
-- Each selected release and mapping is asked for, in order, and no other is. No CSV is written if
-  fetching or reading one fails.
+  That's for catalogs that are valid JSON, in UTF-8, and an entry only counts as later if its date can
+  be read. Such a catalog is accepted exactly if all of its other entries can be read, and neither
+  list repeats an id among them.
+- Each selected release and mapping is read, in order, and no other is. No CSV is written if fetching
+  or reading one fails, its status isn't 200, or the HTTP client says that it may have been cut short.
 
-Only tested: decoding the JSON, that each id fetches its own file, noticing a file that was cut
-short, and that the whole output stays the same when later publications are added or removed.
+Only tested: decoding the JSON, that each id fetches its own file, that the client notices a file
+that was cut short, that the history is given all that was read, and that the whole output stays the
+same when later publications are added or removed.
 
 **The figures** (src/ratio.stet, src/figure.stet, src/edition.stet). Proved:
 - A value is accepted exactly if it's `suppressed`, empty, or a plain decimal of up to 5,000 digits.
   It's read as just what it says.
+- A table whose lines can be read is refused only if it has none, repeats an industry and period, or
+  changes its edition's base year or classification.
 - A release gives its edition each figure that was read from its table, and changes no other.
 - A sum is suppressed if any part is. Otherwise it's missing if any part is, or else is exactly the
   sum of its parts.
-- Editions are ranked by base year, and none is lost.
+- Ranking the editions loses none, and a history has them in order of base year.
 
-Only tested: splitting a table or a mapping into lines and cells, reading a period, and the rank of
-two editions with one base year.
+Only tested: splitting a table or a mapping into lines and cells, that no line is skipped, reading a
+period, which codes are allowed, and the rank of two editions with one base year.
 
 **The industries** (src/industries.stet). Proved:
 - Each classification that the selected mappings lead to has a route, which is a shortest chain of
@@ -120,3 +126,5 @@ failing disk never leaves a partial result in `--out`.
 test/model.py compares the whole output with an independent model's on 500 random archives. It runs
 each again with replaced and later mappings added, and with all later publications removed.
 test/large.py splices 96 releases into 270,000 rows, which takes about 1 s and 100 MB.
+test/tangled.py checks that many-to-many mappings take about as long as one-to-one ones. The time
+grows with the square of the industries: in 8 classifications, 1,000 take 0.4 s and 4,000 take 5 s.
